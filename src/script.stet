@@ -1,0 +1,79 @@
+// A script, cut into the glyphs that are spoken one at a time. A glyph is what a reader takes for
+// one character, such as a letter with its accents, a space or a line break.
+import unicode
+
+pub type Script {
+  pub readonly title: Text,
+  pub readonly text: Text,
+  // The byte at which each glyph ends. The next one starts there.
+  ends: List<Size>,
+}
+  // The glyphs cover the text, with no gap and no overlap.
+  claim covers(@ends, @text.size)
+
+spec fn covers(ends: [Size], size: Int) -> Bool {
+  (ends.last() else 0) == size
+    and (every end in ends { 0 < end <= size })
+    and every at in 1..ends.size { ends[at - 1] < ends[at] }
+}
+
+pub fn Script.new(title: Str, text: Str) -> Script {
+  claim result.text == text
+
+  var ends = List<Size>(), end: Size = 0
+  while end < text.size {
+    invariant end <= text.size and covers(ends, end)
+
+    end += first_glyph_size(text[end..])
+    ends.push(end)
+  }
+
+  Script { title, text, ends }
+}
+
+type GlyphSize = Size where it > 0
+
+fn first_glyph_size(text: Str) -> GlyphSize { unicode.first_graphemes(text, 1).size }
+
+// The number of glyphs.
+pub fn Script.length(self) -> Size { @ends.size }
+
+fn Script.start(self, at: Size) -> Size {
+  require at <= @length()
+
+  if at == 0 { 0 } else { @ends[at - 1] }
+}
+
+pub fn Script.glyph(self, at: Size) -> Str {
+  require at < @length()
+
+  @text[@start(at)..@ends[at]]
+}
+
+// Whether the glyph closes the lips. There's only silence before and after the script.
+pub fn Script.is_marked(self, at: Int) -> Bool { 0 <= at < @length() and closes_lips(@glyph(at)) }
+
+fn closes_lips(glyph: Str) -> Bool {
+  claim if glyph.size == 1 { result == "BMPbmp".bytes.has(glyph[0]) }
+
+  if glyph.size == 1 { return is_lip_letter(glyph[0]) }
+
+  // Decomposing parts a letter from its accents, so that ṁ is an m.
+  unicode.nfd(glyph).bytes.any(is_lip_letter)
+}
+
+fn is_lip_letter(byte: u8) -> Bool { byte.lower_ascii() is 'b' | 'm' | 'p' }
+
+// **My script, all of it.** Reading out the glyphs in order gives back the text, byte for byte.
+pub fn read_out(script: Script) -> Text {
+  claim result == script.text
+
+  var heard = ""
+  for at in 0..script.length() {
+    invariant heard.bytes == script.text.bytes[..script.start(at)]
+
+    heard.add(script.glyph(at))
+  }
+
+  heard
+}
