@@ -1,0 +1,98 @@
+// One run through a script, in front of an audience. Glyph n is spoken on beat n.
+import ./audience { Audience, Cue, is_drawn }
+import ./script { Script }
+import ./spectator { Gesture, Spectator }
+
+// Silent beats before the script, so that even its first letter can be covered.
+pub const lead_in = 30
+
+// Silent beats after it, so that a slip on its last letter can be seen.
+pub const lead_out = 12
+
+// How many beats the dummy takes to make a gesture.
+const gesture_beats = 4
+
+// `at` is the position of the glyph in the script.
+pub data Slip { at: Size, witnesses: List<Spectator> }
+
+pub type Performance {
+  pub readonly script: Frozen<Script>,
+  pub readonly audience: Audience,
+  pub readonly slips: List<Slip> = [],
+}
+  // **Fair slips.** Each slip is a marked letter that was spoken while someone was watching, and
+  // its witnesses are exactly those who were.
+  claim every slip in @slips {
+    slip.at < @audience.beat
+      and @script.is_marked(slip.at)
+      and not slip.witnesses.is_empty()
+      and every who: Spectator {
+        slip.witnesses.has(who) == not is_drawn(who, @audience.cues, slip.at)
+      }
+  }
+  // No such letter is let off.
+  claim every at in 0..@audience.beat {
+    every who: Spectator {
+      if @script.is_marked(at) and not is_drawn(who, @audience.cues, at) {
+        any slip in @slips { slip.at == at }
+      }
+    }
+  }
+  // Slips are in the script's order, so none is counted twice.
+  claim every index in 1..@slips.size { @slips[index - 1].at < @slips[index].at }
+
+pub fn Performance.new(take script: Frozen<Script>) -> Performance {
+  claim result.script.text == (old script).text and result.spoken() == 0
+  claim result.audience.cues.is_empty()
+
+  Performance { script, audience: Audience(-lead_in) }
+}
+
+// The beat that comes next, which is negative during the lead-in.
+pub fn Performance.beat(self) -> Int { @audience.beat }
+
+// How many glyphs have been spoken.
+pub fn Performance.spoken(self) -> Size { @beat().clamp(0, @script.length()) }
+
+pub fn Performance.is_over(self) -> Bool {
+  claim if result { @spoken() == @script.length() }
+
+  @beat() >= @script.length() + lead_out
+}
+
+// Plays the next beat.
+pub fn Performance.speak(edit self) {
+  claim @beat() == (old self).beat() + 1 and @script == old @script
+  claim @audience.cues == old @audience.cues
+
+  at = @beat()
+  if @script.is_marked(at) {
+    witnesses = @audience.watchers()
+    if not witnesses.is_empty() { @slips.push(Slip { at, witnesses }) }
+  }
+
+  @audience.pass_beat()
+}
+
+// Starts a gesture, unless the dummy is still making it. So a key that bounces bores nobody.
+pub fn Performance.make(edit self, gesture: Gesture) {
+  claim @beat() == (old self).beat() and @script == old @script and @slips == old @slips
+  claim @audience.cues
+    == if (old self).is_making(gesture) {
+      old @audience.cues
+    } else {
+      old @audience.cues + [Cue { beat: @beat(), gesture }]
+    }
+
+  if not @is_making(gesture) { @audience.see(gesture) }
+}
+
+pub fn Performance.is_making(self, gesture: Gesture) -> Bool {
+  latest = @audience.cues.last_where(cue => cue.gesture == gesture) else return false
+  @beat() < latest.beat + gesture_beats
+}
+
+pub fn Performance.slip_at(self, at: Int) -> read Slip? {
+  slip = try @slips.get(@slips.partition_point(earlier => earlier.at < at))
+  if slip.at == at { slip } else { none }
+}

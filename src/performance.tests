@@ -1,0 +1,87 @@
+// Performs the whole text, and makes each gesture just before its beat.
+fn perform(text: Str, plan: [(Int, Gesture)] = []) -> Performance {
+  var performance = Performance(Frozen.of(Script("", text)))
+  while not performance.is_over() {
+    for (beat, gesture) in plan {
+      if beat == performance.beat() { performance.make(gesture) }
+    }
+
+    performance.speak()
+  }
+
+  performance
+}
+
+fn Performance.slip_positions(self) -> List<Size> { @slips.map(slip => slip.at) }
+
+test "with no gestures, everyone sees every marked letter" {
+  performance = perform("Bad lamp")
+  expect performance.slip_positions() == [0, 6, 7]
+  expect performance.slips.all(slip => slip.witnesses == Spectator.all)
+  expect performance.slip_at(6)?.at == 6 and performance.slip_at(each(-1, 5, 8)) is none
+}
+
+test "a gesture just before a letter hides it, and one just after is too late" {
+  expect perform("Boo", [(0, :kick)]).slips.is_empty()
+  expect perform("Boo", [(1, :kick)]).slip_positions() == [0]
+}
+
+test "after a gesture that's too early, only those who have looked back are witnesses" {
+  expect perform("Boo", [(-6, :eyebrow_lift)]).slips.is_empty()
+  expect perform("Boo", [(-7, :eyebrow_lift)]).slips == [Slip { at: 0, witnesses: [:finn] }]
+}
+
+test "a gesture can't be restarted until it's finished, but another can join it" {
+  cues = perform("Hello", [(0, :kick), (0, :head_turn), (3, :kick), (4, :kick)]).audience.cues
+  expect cues.map(cue => (cue.beat, cue.gesture)) == [(0, :kick), (0, :head_turn), (4, :kick)]
+}
+
+// A spectator as README.md describes one, who counts down a hold and each boredom, beat by beat.
+data PlainSpectator { spans: [Int; 3], wears: [Int; 3], boredom: [Int; 3] = [0; 3], hold: Int = 0 }
+
+const plain_audience = [
+  PlainSpectator { spans: [10, 16, 11], wears: [45, 127, 28] },
+  PlainSpectator { spans: [16, 18, 9], wears: [45, 127, 28] },
+  PlainSpectator { spans: [11, 17, 12], wears: [67, 85, 28] },
+  PlainSpectator { spans: [17, 19, 10], wears: [45, 85, 42] },
+  PlainSpectator { spans: [11, 21, 8], wears: [67, 85, 28] },
+  PlainSpectator { spans: [10, 20, 7], wears: [45, 85, 42] },
+]
+
+fn PlainSpectator.see(edit self, gesture: Int) {
+  @hold = max(@hold, @spans[gesture] * (140 - @boredom[gesture]) / 140)
+  @boredom[gesture] = min(@boredom[gesture] + @wears[gesture], 170)
+}
+
+fn PlainSpectator.pass_beat(edit self) {
+  @hold = max(@hold - 1, 0)
+  for edit boredom in @boredom { boredom = max(boredom - 1, 0) }
+}
+
+// Some letters, then a gesture, then some more letters and a marked one.
+type Gap = Int where 0 <= it <= 24
+data Phrase { before: Gap, gesture: Gesture, after: Gap }
+
+test "slips and witnesses agree with a plain model" (phrases: List<Phrase>) {
+  var text = "", plan = List<(Int, Gesture)>()
+  for phrase in phrases {
+    text.add("a".repeat(phrase.before))
+    plan.push((text.size, phrase.gesture))
+    text.add("a".repeat(phrase.after) + "m")
+  }
+
+  var crowd = copy plain_audience, ready_at = [0; 3], expected = List<Slip>()
+  for at, letter in text.bytes {
+    for (beat, gesture) in plan {
+      if beat != at or at < ready_at[Int(gesture)] { continue }
+      ready_at[Int(gesture)] = at + 4
+      for edit one in crowd { one.see(Int(gesture)) }
+    }
+
+    witnesses = Spectator.all.filter(who => crowd[Int(who)].hold == 0)
+    if letter == 'm' and witnesses.size > 0 { expected.push(Slip { at, witnesses }) }
+    for edit one in crowd { one.pass_beat() }
+  }
+
+  expect perform(text, plan).slips == expected
+}
