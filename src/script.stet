@@ -5,6 +5,7 @@ import unicode
 pub type Script {
   pub readonly title: Text,
   pub readonly text: Text,
+  pub readonly marked_count: Size,
   // The byte at which each glyph ends. The next one starts there.
   ends: List<Size>,
 }
@@ -20,15 +21,17 @@ spec fn covers(ends: [Size], size: Int) -> Bool {
 pub fn Script.new(title: Str, text: Str) -> Script {
   claim result.text == text
 
-  var ends = List<Size>(), end: Size = 0
+  var ends = List<Size>(), end: Size = 0, marked_count: Size = 0
   while end < text.size {
     invariant end <= text.size and covers(ends, end)
 
-    end += first_glyph_size(text[end..])
+    start = end
+    end += first_glyph_size(text[start..])
     ends.push(end)
+    if closes_lips(text[start..end]) { marked_count += 1 }
   }
 
-  Script { title, text, ends }
+  Script { title, text, marked_count, ends }
 }
 
 type GlyphSize = Size where it > 0

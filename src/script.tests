@@ -26,4 +26,6 @@ test "B, M and P are marked in either case, and no other letter is" {
 
 test "an accent doesn't hide a marked letter" { expect marked("ṁ é p\u{301}") == "ṁp\u{301}" }
 
+test "the marked letters are counted" { expect Script("", "Bump, ṁa!").marked_count == 4 }
+
 test "any text can be read out" (text: Text) { expect read_out(Script("", text)) == text }
