@@ -96,3 +96,13 @@ pub fn Audience.watchers(self) -> List<Spectator> {
 
   Spectator.all.filter(who => @hold_left(who) == 0)
 }
+
+// For how many of the coming beats nobody will be watching the performer.
+pub fn Audience.shortest_hold(self) -> Int {
+  Spectator.all.map(who => @hold_left(who)).min() else panic("there are spectators")
+}
+
+// In how many beats everybody will be.
+pub fn Audience.longest_hold(self) -> Int {
+  Spectator.all.map(who => @hold_left(who)).max() else panic("there are spectators")
+}

@@ -16,7 +16,7 @@ fn fewest_slips(take script: Script, gestures: [Gesture]) -> Int {
       runs.sort_by(run => (run.slips.size + exposed(run), total_boredom(run)))
       runs.truncate(runs_kept)
       for index in 0..runs.size {
-        if Spectator.all.all(who => runs[index].audience.hold_left(who) > 1) { continue }
+        if runs[index].audience.shortest_hold() > 1 { continue }
         for gesture in gestures {
           var branch = copy runs[index]
           branch.make(gesture)

@@ -1,0 +1,74 @@
+// The screen and the keys during a performance.
+import extra/term_ui as ui
+import extra/tui { Run }
+import ./act { Act }
+import ./controls
+import ./look
+import ./performance { Performance, lead_out }
+import ./spectator { Gesture }
+import ./ticker
+
+// Returns true when the performance has ended, or the player has walked off.
+pub fn show(edit act: Act) -> Bool {
+  heading(act.performance)
+  ui.spacer()
+  ui.canvas(height: :fixed(ticker.rows), (edit frame) => ticker.draw(edit frame, act.performance))
+  ui.styled_text([commentary(act)], wraps: false, align: :center)
+  ui.spacer()
+  ui.canvas(height: :fixed(controls.gauge_rows), (edit frame) => {
+    controls.draw_gauges(edit frame, act.performance.audience)
+  })
+
+  ui.key_help()
+  if act.is_paused { wait(edit act) } else { play(edit act) }
+}
+
+fn play(edit act: Act) -> Bool {
+  for gesture in Gesture.all {
+    if controls.is_typed(controls.key_for(gesture)) { act.performance.make(gesture) }
+  }
+
+  if ui.is_pressed(:char(' '), help: "pause or leave")
+      or ui.is_pressed(:escape)
+      or controls.is_typed('Q') {
+    act.is_paused = true
+  }
+
+  // A beat that comes late isn't made up for, so a stalled terminal never jumps over a letter.
+  if not ui.every("beat", act.pace.beat) { return false }
+  act.performance.speak()
+  act.performance.is_over()
+}
+
+fn wait(edit act: Act) -> Bool {
+  if ui.is_pressed(:char(' '), help: "carry on") or ui.is_pressed(:escape) { act.is_paused = false }
+  controls.is_typed('Q', help: "walk off")
+}
+
+fn heading(performance: Performance) {
+  slips = performance.slips.size
+  ui.row(gap: 2, padding: (1, 0), () => {
+    ui.label(performance.script.title, style: look.strong, width: :at_most(24))
+    ui.progress_bar(performance.spoken(), performance.script.length(), style: look.faint)
+    ui.label("Slips: {slips}", style: if slips == 0 { look.safe } else { look.caught })
+  })
+}
+
+fn commentary(act: Act) -> Run {
+  beat = act.performance.beat()
+  if act.is_paused {
+    return Run { text: " Paused ", style: look.lit(look.strong) }
+  }
+
+  if beat <= 0 {
+    return Run { text: "Press J, K or L just before a lit letter reaches the ▼" }
+  }
+
+  if act.performance.slips.last() is some(slip) and beat <= slip.at + lead_out {
+    names = slip.witnesses.map(who => who.title).join(", ")
+    letter = act.performance.script.glyph(slip.at)
+    return Run { text: "{names} saw that “{letter}”!", style: look.caught }
+  }
+
+  Run { text: "" }
+}

@@ -1,0 +1,49 @@
+// The key for each gesture, and the gauges that say what pressing it would do.
+import extra/term_ui as ui
+import extra/tui { Frame, Style }
+import ./audience { Audience }
+import ./look
+import ./spectator { Gesture, Spectator }
+
+pub table key_for(gesture: Gesture) -> Char {
+  :head_turn    => 'J'
+  :kick         => 'K'
+  :eyebrow_lift => 'L'
+}
+
+// Takes the letter in either case, so that Caps Lock can't ruin a performance.
+pub fn is_typed(capital: Char, help: Str = "") -> Bool {
+  ui.is_pressed(:char(capital.lower_ascii()), help: help) or ui.is_pressed(:char(capital))
+}
+
+pub const gauge_rows = 2
+
+// A gauge has a block for each glyph that its gesture would hide from everyone, if it's made now.
+pub fn draw_gauges(edit frame: Frame, audience: Audience) {
+  spacing = min(frame.columns / Gesture.all.size, 26)
+  for gesture in Gesture.all {
+    middle = frame.columns / 2 + (Int(gesture) - 1) * spacing
+    frame.put(middle - gesture.title.size / 2 - 2, 0, " {key_for(gesture)} ", look.lit(look.key))
+    frame.append(" {gesture.title}", look.strong)
+
+    now = reach(audience, gesture)
+    fresh = reach(Audience(0), gesture)
+    frame.put(middle - fresh / 2, 1, "■".repeat(now), gauge_style(now, fresh))
+    frame.append("·".repeat(fresh - now), look.faint)
+  }
+}
+
+fn reach(audience: Audience, gesture: Gesture) -> Size {
+  holds = Spectator.all.map(who => who.hold(gesture, audience.boredom(who, gesture)))
+  holds.min() else panic("there are spectators")
+}
+
+pub fn gauge_style(left: Int, full: Int) -> Style {
+  if left * 3 >= full * 2 {
+    look.safe
+  } else if left * 3 >= full {
+    look.exposed
+  } else {
+    look.caught
+  }
+}

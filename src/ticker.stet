@@ -1,0 +1,60 @@
+// The script as it scrolls past the performer's mouth, over a rail that shows how far ahead the
+// audience's eyes are held.
+import extra/tui { Frame, Style }
+import ./look
+import ./performance { Performance }
+
+pub const rows = 3
+
+pub fn draw(edit frame: Frame, performance: Performance) {
+  rail = "─".repeat(frame.columns)
+  frame.put(0, 0, rail, look.faint)
+  frame.put(0, 2, rail, look.faint)
+
+  // The glyph under the pointer is the one that was spoken last.
+  mouth = frame.columns / 3
+  frame.put(mouth, 0, "▼", look.strong)
+
+  var at = performance.beat() - 1, column: Int = mouth
+  while column > 0 {
+    at -= 1
+    column -= look.width(glyph_at(performance, at))
+  }
+
+  while column < frame.columns {
+    glyph = glyph_at(performance, at)
+    status = status_at(performance, at)
+    frame.put(column, 1, look.visible(glyph), glyph_style(performance, at, status))
+    frame.put(column, 2, status.rail.repeat(look.width(glyph)), status.style)
+    column += look.width(glyph)
+    at += 1
+  }
+}
+
+fn glyph_at(performance: Performance, at: Int) -> Str {
+  if 0 <= at < performance.script.length() { performance.script.glyph(at) } else { " " }
+}
+
+// The first three are for glyphs that have been spoken, and the rest for those still to come.
+table Status     | rail: Str | style: Style | letter: Style {
+  spoken         | "─"       | look.faint   | look.faint
+  hidden         | "✓"       | look.safe    | look.safe
+  slipped        | "✗"       | look.caught  | look.caught
+  covered        | "━"       | look.safe    | look.safe
+  partly_covered | "╍"       | look.exposed | look.exposed
+  uncovered      | "─"       | look.faint   | look.exposed
+}
+
+fn status_at(performance: Performance, at: Int) -> Status {
+  ahead = at - performance.beat()
+  if ahead >= performance.audience.longest_hold() { return :uncovered }
+  if ahead >= performance.audience.shortest_hold() { return :partly_covered }
+  if ahead >= 0 { return :covered }
+  if not performance.script.is_marked(at) { return :spoken }
+  if performance.slip_at(at) is none { :hidden } else { :slipped }
+}
+
+fn glyph_style(performance: Performance, at: Int, status: Status) -> Style {
+  if performance.script.is_marked(at) { return look.lit(status.letter) }
+  if status is :spoken { look.faint } else { look.plain }
+}
