@@ -5,22 +5,35 @@ import ./act { Act }
 import ./controls
 import ./look
 import ./performance { Performance, lead_out }
+import ./seats
 import ./spectator { Gesture }
+import ./stage
 import ./ticker
+
+const min_rows_for_seats = 14
 
 // Returns true when the performance has ended, or the player has walked off.
 pub fn show(edit act: Act) -> Bool {
+  ui.with_size((_, rows) => draw(act, rows))
+  if act.is_paused { wait(edit act) } else { play(edit act) }
+}
+
+// A short screen gives up the stage first and then the seats, since the game needs neither.
+fn draw(act: Act, rows: Size) {
+  audience = act.performance.audience
   heading(act.performance)
-  ui.spacer()
+  ui.canvas((edit frame) => stage.draw(edit frame, act.performance))
   ui.canvas(height: :fixed(ticker.rows), (edit frame) => ticker.draw(edit frame, act.performance))
   ui.styled_text([commentary(act)], wraps: false, align: :center)
-  ui.spacer()
+  if rows >= min_rows_for_seats {
+    ui.canvas(height: :fixed(seats.rows + 1), (edit frame) => seats.draw(edit frame, audience))
+  }
+
   ui.canvas(height: :fixed(controls.gauge_rows), (edit frame) => {
-    controls.draw_gauges(edit frame, act.performance.audience)
+    controls.draw_gauges(edit frame, audience)
   })
 
   ui.key_help()
-  if act.is_paused { wait(edit act) } else { play(edit act) }
 }
 
 fn play(edit act: Act) -> Bool {

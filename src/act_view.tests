@@ -71,6 +71,34 @@ test "J, K and L make the gestures, in either case" {
   expect player.act.performance.audience.cues.map(cue => cue.gesture) == Gesture.all
 }
 
+test "the dummy is seen to make each gesture, and then to stop" {
+  var player = Player("Hello")
+  (key, pose) = each(("j", "██ ))"), ("k", "█ ≡"), ("l", "/\\   /\\"))
+  player.press(key)
+  expect player.sees(pose)
+  player.wait(4)
+  expect not player.sees(pose)
+}
+
+test "the stage and the seats show where each spectator is looking" {
+  var player = Player("Hello there, all")
+  player.press("j")
+  player.wait(10)
+  expect player.sees("Ada ┄┄┄┄┄►") and player.sees("◄┄┄┄┄┄ Bert")
+  expect player.sees("│● ●  │      │  ● ●│      │  ● ●│      │  ● ●│      │  ● ●│      │● ●  │")
+}
+
+test "each seat shows its own spectator's interest" {
+  var player = Player("Hello")
+  player.press("k")
+  expect player.sees("J▇ K▁ L▇     J▇ K▁ L▇     J▇ K▃ L▇")
+}
+
+test "a small screen still has the script and the keys" {
+  var player = Player("Hello", (48, each(8, 13, 14, 18)))
+  expect player.sees("Hello") and player.sees("Eyebrow lift") and player.sees("pause")
+}
+
 test "a gauge drains when its gesture is made" {
   var player = Player("Hello")
   expect player.sees(" ■■■■■■■■■■■■■■■■")
