@@ -92,7 +92,18 @@ pub fn Performance.is_making(self, gesture: Gesture) -> Bool {
   @beat() < latest.beat + gesture_beats
 }
 
-pub fn Performance.slip_at(self, at: Int) -> read Slip? {
-  slip = try @slips.get(@slips.partition_point(earlier => earlier.at < at))
-  if slip.at == at { slip } else { none }
+// The slips on the glyphs in start..end.
+pub fn Performance.slips_in(self, start: Int, end: Int) -> [Slip] {
+  require start <= end
+
+  claim every slip in result { start <= slip.at < end and @slips.has(slip) }
+  claim every slip in @slips {
+    if start <= slip.at < end { result.has(slip) }
+  }
+
+  @slips[
+    @slips.partition_point(slip => slip.at < start)..@slips.partition_point(slip => slip.at < end)
+  ]
 }
+
+pub fn Performance.is_slip(self, at: Int) -> Bool { not @slips_in(at, at + 1).is_empty() }

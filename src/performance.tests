@@ -18,7 +18,7 @@ test "with no gestures, everyone sees every marked letter" {
   performance = perform("Bad lamp")
   expect performance.slip_positions() == [0, 6, 7]
   expect performance.slips.all(slip => slip.witnesses == Spectator.all)
-  expect performance.slip_at(6)?.at == 6 and performance.slip_at(each(-1, 5, 8)) is none
+  expect performance.is_slip(6) and not performance.is_slip(each(-1, 5, 8))
 }
 
 test "a gesture just before a letter hides it, and one just after is too late" {

@@ -12,7 +12,8 @@ pub type Script {
   // The glyphs cover the text, with no gap and no overlap.
   claim covers(@ends, @text.size)
 
-spec fn covers(ends: [Size], size: Int) -> Bool {
+// Whether pieces that end at these positions make up all of 0..size, and none is empty.
+pub spec fn covers(ends: [Size], size: Int) -> Bool {
   (ends.last() else 0) == size
     and (every end in ends { 0 < end <= size })
     and every at in 1..ends.size { ends[at - 1] < ends[at] }

@@ -51,7 +51,7 @@ fn status_at(performance: Performance, at: Int) -> Status {
   if ahead >= performance.audience.shortest_hold() { return :partly_covered }
   if ahead >= 0 { return :covered }
   if not performance.script.is_marked(at) { return :spoken }
-  if performance.slip_at(at) is none { :hidden } else { :slipped }
+  if performance.is_slip(at) { :slipped } else { :hidden }
 }
 
 fn glyph_style(performance: Performance, at: Int, status: Status) -> Style {

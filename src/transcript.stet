@@ -1,0 +1,110 @@
+// The script as it's shown afterward: wrapped into lines, with a pointer from each slip to its
+// witnesses.
+//
+//     Bad lamp
+//     │     │└─── Ada           Dot
+//     │     └──── Ada
+//     └────────── Ada Bert Cleo Dot Enzo Finn
+import unicode
+import extra/tui { Run, Style }
+import ./look
+import ./performance { Performance, Slip }
+import ./script { Script, covers }
+import ./spectator { Spectator }
+
+// How a screen's width is shared between the script and the names of the witnesses.
+pub data Layout { text_columns: Size, uses_initials: Bool }
+
+const min_columns_for_names = 56
+const max_text_columns = 90
+
+// The stretch of a pointer that lies between the script and the names.
+const gutter = 2
+
+pub fn Layout.new(columns: Size) -> Layout {
+  uses_initials = columns < min_columns_for_names
+  names = Layout { text_columns: 0, uses_initials }.names(Spectator.all)
+  Layout { text_columns: (columns - gutter - names.size).clamp(1, max_text_columns), uses_initials }
+}
+
+// Each name has a column of its own, so that one spectator can be followed down the page.
+fn Layout.names(self, witnesses: [Spectator]) -> Text {
+  var names = ""
+  for who in Spectator.all {
+    name = if @uses_initials { who.title[..1] } else { who.title }
+    names.add(if witnesses.has(who) { " {name}" } else { " ".repeat(name.size + 1) })
+  }
+
+  names
+}
+
+// Returns the glyph at which each line ends, and the next one starts.
+pub fn line_ends(script: Script, layout: Layout) -> List<Size> {
+  // **A full account.** Every glyph is on exactly one line.
+  claim covers(result, script.length())
+
+  var ends = List<Size>(), end: Size = 0
+  while end < script.length() {
+    invariant end <= script.length() and covers(ends, end)
+
+    end = line_end(script, end, layout.text_columns)
+    ends.push(end)
+  }
+
+  ends
+}
+
+// A line ends after a line break, or else after the last space that fits, or else where it's full.
+fn line_end(script: Script, start: Size, columns: Size) -> Size {
+  require start < script.length()
+
+  claim start < result <= script.length()
+
+  var used = 0, word_start = start
+  for at in start..script.length() {
+    glyph = script.glyph(at)
+    if look.is_line_break(glyph) { return at + 1 }
+    used += look.width(glyph)
+    if used > columns and at > start {
+      return if word_start > start { word_start } else { at }
+    }
+
+    if glyph is " " | "\t" { word_start = at + 1 }
+  }
+
+  script.length()
+}
+
+// The rows for the line start..end: its text, and then one for each of its slips. The last slip
+// comes first, so that no pointers cross.
+pub fn rows(performance: Performance, start: Size, end: Size, layout: Layout) -> List<List<Run>> {
+  var text = List<Run>(), notes = List<List<Run>>()
+
+  // The pointers of earlier slips, on their way down to their own rows.
+  var passing = ""
+  for at in start..end {
+    glyph = performance.script.glyph(at)
+    if look.is_line_break(glyph) { continue }
+    text.push(Run { text: look.visible(glyph), style: glyph_style(performance, at) })
+    if performance.slips_in(at, at + 1) is [slip] {
+      notes.push(note(passing, slip, layout))
+      passing.add("│" + " ".repeat(look.width(glyph) - 1))
+    } else {
+      passing.add(" ".repeat(look.width(glyph)))
+    }
+  }
+
+  notes.push(text)
+  notes.reversed()
+}
+
+fn note(passing: Str, slip: Slip, layout: Layout) -> List<Run> {
+  pointer = unicode.pad_end("{passing}└", layout.text_columns + gutter, '─')
+  [Run { text: pointer, style: Style { color: :red } }, Run { text: layout.names(slip.witnesses) }]
+}
+
+fn glyph_style(performance: Performance, at: Size) -> Style {
+  if at >= performance.spoken() { return look.faint }
+  if performance.is_slip(at) { return look.lit(look.caught) }
+  if performance.script.is_marked(at) { look.safe } else { look.plain }
+}

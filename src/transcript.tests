@@ -1,0 +1,71 @@
+// Performs the text after one eyebrow lift, which wears off between its 8th and its 13th glyph.
+fn perform(text: Str) -> Performance {
+  var performance = Performance(Frozen.of(Script("", text)))
+  while not performance.is_over() {
+    if performance.beat() == 0 { performance.make(:eyebrow_lift) }
+    performance.speak()
+  }
+
+  performance
+}
+
+// The rows of each line, without their styles.
+fn page(performance: Performance, layout: Layout) -> List<List<Text>> {
+  var lines = List<List<Text>>(), start: Size = 0
+  for end in line_ends(performance.script.value, layout) {
+    lines.push(rows(performance, start, end, layout).map(row => row.map(run => run.text).join("")))
+    start = end
+  }
+
+  lines
+}
+
+fn wrapped(text: Str, text_columns: Size) -> List<Text> {
+  page(perform(text), Layout { text_columns, uses_initials: true }).map(line => line[0])
+}
+
+test "each slip points to its own witnesses, and a hidden letter has none" {
+  expect page(perform("By a lamp, a map"), Layout { text_columns: 16, uses_initials: false }) == [
+    [
+      "By a lamp, a map",
+      "       ││    │ └── Ada Bert Cleo Dot Enzo Finn",
+      "       ││    └──── Ada Bert Cleo Dot Enzo Finn",
+      "       │└─────────                   Enzo Finn",
+      "       └──────────                        Finn",
+    ],
+  ]
+}
+
+test "a narrow screen has initials, and pointers allow for wide glyphs" {
+  expect page(perform("人形人形人形人形p"), Layout(32))
+    == [["人形人形人形人形p", "                └───         E F"]]
+}
+
+test "lines break at line breaks, between words, and inside a word that's too long" {
+  expect wrapped("one\r\n\n  two", 20) == ["one", "", "  two"]
+  expect wrapped("one two three", 9) == ["one two ", "three"]
+  expect wrapped("ventriloquist", 5) == ["ventr", "iloqu", "ist"]
+}
+
+table Piece  | text: Str {
+  letter     | "a"
+  marked     | "B"
+  accented   | "m\u{307}"
+  wide       | "人"
+  space      | " "
+  line_break | "\n"
+}
+
+type Columns = Size where 18 <= it <= 130
+
+test "the page has all of the text and every slip, and fits" (
+  pieces: List<Piece>,
+  columns: Columns,
+) {
+  text = pieces.map(piece => piece.text).join("")
+  performance = perform(text)
+  lines = page(performance, Layout(columns))
+  expect lines.map(line => line[0]).join("") == text.replace("\n", "")
+  expect lines.sum(line => line.size - 1) == performance.slips.size
+  expect lines.all(line => line.all(row => tui.display_width(row) <= columns))
+}
