@@ -6,8 +6,8 @@ import io
 import screen_io { ScreenIo }
 import terminal
 import extra/term_ui as ui
-import ./act { Act, Pace }
-import ./act_view
+import ./act { Pace }
+import ./app { App }
 import ./repertoire
 
 // A ventriloquist's game. Draw every eye to the dummy just before you say B, M or P.
@@ -20,11 +20,11 @@ Options is cli.Cli { pace as "--pace" }
 // How long the program has to finish after a signal such as SIGTERM.
 const time_to_stop = 5s
 
-fn run_on_screen(edit act: Act) -> ui.Ending {
+fn run_on_screen(edit app: App) -> ui.Ending {
   options = ui.Options { uses_mouse: false, uses_alt: false }
   (ending, received) = terminal.full_screen(time_to_stop, screen => with ScreenIo = screen.io() {
-    ui.run(edit act, options, (edit draft, edit provider) => with ui.View = edit provider {
-      if act_view.show(edit draft) { ui.quit() }
+    ui.run(edit app, options, (edit draft, edit provider) => with ui.View = edit provider {
+      draft.show()
     })
   })
 
@@ -35,8 +35,8 @@ fn run_on_screen(edit act: Act) -> ui.Ending {
 
 fn main() -> u8 {
   options = cli.read<Options>("watch-the-dummy") catch e { return cli.report(e) }
-  var act = Act(Frozen.of(repertoire.scripts()[0]), options.pace)
-  ending = run_on_screen(edit act) catch e {
+  var app = App(Frozen.of(repertoire.scripts()[0]), options.pace)
+  ending = run_on_screen(edit app) catch e {
     return io.report(1, "watch-the-dummy: can't use the terminal: {e}")
   }
 

@@ -1,0 +1,101 @@
+import ./performance { lead_in, lead_out }
+
+type Player { app: App, session: ui.Session }
+
+// Starts a performance of the text.
+fn Player.new(text: Str) -> Player {
+  var player = Player {
+    app: App(Frozen.of(Script("Test", text)), :steady),
+    session: ui.Session.new((80, 24)),
+  }
+
+  _ = player.screen()
+  player
+}
+
+fn Player.screen(edit self) -> Text {
+  @session.render((edit provider) => with ui.View = edit provider { @app.show() }).text()
+}
+
+fn Player.sees(edit self, text: Str) -> Bool { @screen().contains(text) }
+
+fn Player.press(edit self, keys: Str) {
+  @session.send_keys(keys)
+  _ = @screen()
+}
+
+fn Player.wait(edit self, beats: Int) {
+  for _ in 0..beats {
+    @session.advance(90ms)
+    _ = @screen()
+  }
+}
+
+fn after_standing_still(text: Str) -> Player {
+  var player = Player(text)
+  player.wait(lead_in + text.size + lead_out)
+  player
+}
+
+test "the review shows the script, with each slip and its witnesses" {
+  var player = Player("By a lamp")
+  player.wait(lead_in)
+  player.press("l")
+  player.wait(9 + lead_out)
+  expect player.sees("By a lamp") and player.sees("2 slips in 3 marked letters.")
+  expect player.sees("─                   Enzo Finn")
+  expect player.sees("─                        Finn")
+  expect player.sees("Seen by: Ada 0, Bert 0, Cleo 0, Dot 0, Enzo 1, Finn 2")
+}
+
+test "the review keeps a blank line" {
+  var player = after_standing_still("one\n\ntwo")
+  screen = player.screen()
+  expect screen.lines()[3..6].map(line => line.replace("│", "").replace(" ", ""))
+    == ["one", "", "two"]
+}
+
+test "every slip can be scrolled to, even on a line that's taller than the screen" {
+  var player = after_standing_still("{"b".repeat(40)}\nThe end"), seen = Set<Int>()
+  for _ in 0..30 {
+    for line in player.screen().lines() {
+      if line.contains("Enzo Finn") { seen.add(line.count("─")) }
+    }
+
+    player.press("\x1b[B")
+  }
+
+  expect seen.size == 40 and player.sees("The end")
+}
+
+test "the review is wrapped again after a resize" {
+  var player = after_standing_still("one two three four five six seven")
+  expect player.sees("four five")
+  player.session.resize((40, 24))
+  expect not player.sees("four five") and player.sees("five six seven")
+}
+
+test "a late gesture doesn't close the review, and r starts afresh" {
+  var player = after_standing_still("Bump")
+  player.press("jkl ")
+  expect player.sees("3 slips")
+  player.press("r")
+  expect player.sees("Slips: 0")
+}
+
+test "walking off earns no verdict" {
+  var player = Player("Bump")
+  player.wait(lead_in + 1)
+  player.press(" q")
+  expect player.sees("You walked off") and player.sees("1 slip so far") and player.sees("Bump")
+}
+
+test "any review can be drawn at any size" (text: Text, columns: u8, rows: u8) {
+  var player = Player("b{text}")
+  player.session.resize((1, 1))
+  player.wait(lead_in + 5)
+  if player.app.screen is :act(_) { player.press(" q") }
+  player.session.resize((Int(columns), Int(rows)))
+  _ = player.screen()
+  expect player.app.screen is :review(_)
+}
