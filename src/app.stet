@@ -1,31 +1,41 @@
 // The game's screens, and the keys that lead from one to another.
 import extra/term_ui as ui
-import ./act { Act, Pace }
+import ./act { Act }
 import ./act_view
 import ./controls
-import ./review { Review }
-import ./script { Script }
 import ./look
+import ./menu { Menu }
+import ./review { Review }
 
-type Screen = act(Act) | review(Review)
+type Screen = menu | act(Act) | review(Review)
 
-pub type App { script: Frozen<Script>, pace: Pace, screen: Screen }
+// The menu outlasts its screen, so that it remembers what was chosen.
+pub type App { menu: Menu, screen: Screen = :menu }
 
-pub fn App.new(take script: Frozen<Script>, pace: Pace) -> App {
-  App { script, pace, screen: :act(Act(script, pace)) }
-}
+pub fn App.new(take menu: Menu) -> App { App { menu } }
 
 pub fn App.show(edit self) {
   match edit @screen {
+    :menu => {
+      @menu.show()
+      if ui.is_pressed(:enter, help: "go on stage") { @screen = :act(@menu.chosen_act()) }
+      footer("↑↓ script  ←→ pace")
+    }
     :act(act) => if act_view.show(edit act) { @screen = :review(Review(act.performance)) }
     :review(review) => {
       review.show()
-      if controls.is_typed('R', help: "try again") { @screen = :act(Act(@script, @pace)) }
-      if controls.is_typed('Q', help: "quit") { ui.quit() }
-      ui.row(gap: 2, () => {
-        ui.label("↑↓ scroll", style: look.faint)
-        ui.key_help()
-      })
+      if controls.is_typed('R', help: "try again") { @screen = :act(@menu.chosen_act()) }
+      if ui.is_pressed(:enter, help: "menu") or ui.is_pressed(:escape) { @screen = :menu }
+      footer("↑↓ scroll")
     }
   }
+}
+
+// `key_help` doesn't know what the widgets do with the arrows, so the caller says.
+fn footer(arrows: Str) {
+  if controls.is_typed('Q', help: "quit") { ui.quit() }
+  ui.row(gap: 2, () => {
+    ui.label(arrows, style: look.faint)
+    ui.key_help()
+  })
 }

@@ -1,15 +1,16 @@
 import ./performance { lead_in, lead_out }
+import ./script { Script }
 
 type Player { app: App, session: ui.Session }
 
 // Starts a performance of the text.
 fn Player.new(text: Str) -> Player {
   var player = Player {
-    app: App(Frozen.of(Script("Test", text)), :steady),
+    app: App(Menu([Script("Test", text), Script("Encore", "One more")], :steady)),
     session: ui.Session.new((80, 24)),
   }
 
-  _ = player.screen()
+  player.press("\r")
   player
 }
 
@@ -98,4 +99,35 @@ test "any review can be drawn at any size" (text: Text, columns: u8, rows: u8) {
   player.session.resize((Int(columns), Int(rows)))
   _ = player.screen()
   expect player.app.screen is :review(_)
+}
+
+test "the menu chooses another script and pace" {
+  var player = after_standing_still("Bump")
+  player.press("\r")
+  expect player.sees("Tonight's bill") and player.sees("Encore")
+  player.press("\x1b[B\x1b[C\r")
+  expect player.sees("One more")
+  expect player.app.screen is :act(act) and act.pace == :brisk
+}
+
+test "a small menu still lists the scripts" {
+  var player = after_standing_still("Bump")
+  player.press("\r")
+  player.session.resize((each(40, 76), each(10, 23)))
+  expect player.sees("Encore")
+}
+
+test "no keys alter the script or move it along" (choices: List<u8>) {
+  var player = Player("A bump")
+  for choice in choices.first_items(60) {
+    beat = if player.app.screen is :act(act) { act.performance.beat() } else { -lead_in }
+    events = player.session.active_events()
+    player.session.send_event(events[choice % events.size])
+    _ = player.screen()
+    if player.app.screen is :act(act) {
+      expect act.performance.beat() == beat and act.performance.script.text is "A bump" | "One more"
+    }
+
+    player.wait(choice % 3)
+  }
 }

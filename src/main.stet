@@ -8,6 +8,7 @@ import terminal
 import extra/term_ui as ui
 import ./act { Pace }
 import ./app { App }
+import ./menu { Menu }
 import ./repertoire
 
 // A ventriloquist's game. Draw every eye to the dummy just before you say B, M or P.
@@ -35,7 +36,7 @@ fn run_on_screen(edit app: App) -> ui.Ending {
 
 fn main() -> u8 {
   options = cli.read<Options>("watch-the-dummy") catch e { return cli.report(e) }
-  var app = App(Frozen.of(repertoire.scripts()[0]), options.pace)
+  var app = App(Menu(repertoire.scripts(), options.pace))
   ending = run_on_screen(edit app) catch e {
     return io.report(1, "watch-the-dummy: can't use the terminal: {e}")
   }
