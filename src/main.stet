@@ -1,25 +1,43 @@
-// watch-the-dummy
+// watch-the-dummy [--pace PACE] [FILE...]
 //
-// Takes over the terminal and runs the game.
+// Loads the player's own scripts, and then takes over the terminal and runs the game.
 import cli
 import io
 import screen_io { ScreenIo }
 import terminal
+import unicode
 import extra/term_ui as ui
 import ./act { Pace }
 import ./app { App }
 import ./menu { Menu }
 import ./repertoire
+import ./script { Script }
 
 // A ventriloquist's game. Draw every eye to the dummy just before you say B, M or P.
 data Options {
-  pace: Pace = :steady,  // how fast the script scrolls
+  files: List<cli.File> = [],  // your own scripts, as UTF-8 text
+  pace: Pace = :steady,        // how fast the script scrolls
 }
 
-Options is cli.Cli { pace as "--pace" }
+Options is cli.Cli { files as "FILE", pace as "--pace" }
 
 // How long the program has to finish after a signal such as SIGTERM.
 const time_to_stop = 5s
+
+type LoadFailure { message: LogLine }
+
+fn load(file: cli.File) -> Script {
+  contents = io.read_text(file.path()) catch e { fail LoadFailure { message: "{e}" } }
+
+  // A byte-order mark belongs to the encoding, and not to the script.
+  text = contents.trim_prefix("\u{feff}")
+  if unicode.trim(text).is_empty() {
+    fail LoadFailure { message: "{file}: there's nothing to say" }
+  }
+
+  (before_slash, name) = file.text().cut_last('/')
+  Script(name else before_slash, text)
+}
 
 fn run_on_screen(edit app: App) -> ui.Ending {
   options = ui.Options { uses_mouse: false, uses_alt: false }
@@ -36,7 +54,12 @@ fn run_on_screen(edit app: App) -> ui.Ending {
 
 fn main() -> u8 {
   options = cli.read<Options>("watch-the-dummy") catch e { return cli.report(e) }
-  var app = App(Menu(repertoire.scripts(), options.pace))
+  var scripts = options.files.map(load) catch e {
+    return io.report(1, "watch-the-dummy: {e.message}")
+  }
+
+  scripts.append(repertoire.scripts())
+  var app = App(Menu(scripts, options.pace))
   ending = run_on_screen(edit app) catch e {
     return io.report(1, "watch-the-dummy: can't use the terminal: {e}")
   }

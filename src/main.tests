@@ -1,9 +1,10 @@
 // These tests run the real main on a fake terminal. Time is simulated, so waiting takes no time.
 import sockets { FakeSignals }
-import system { FakeEnv, FakeLog, FakeStdin, FakeStdout }
+import system { FakeDisk, FakeEnv, FakeLog, FakeStdin, FakeStdout }
 import unix { FakeTerminal }
 
 with Env = FakeEnv.new(),
+  Fs, Disk = FakeDisk.new(),
   Log = FakeLog.new(),
   Signals = FakeSignals.new(),
   Stdin = FakeStdin { input: [], stays_open: true },
@@ -35,4 +36,42 @@ test "the terminal is put back after SIGTERM" {
 test "it says so if there's no terminal" {
   Terminal.attached = false
   expect main() == 1 and Log.lines.any(line => line.contains("can't use the terminal"))
+}
+
+fn name_a_file(contents: [u8]) {
+  Fs.files["mine.txt"] = copy contents
+  Env.arguments.push("mine.txt")
+}
+
+test "the player's own script comes first, and is reviewed when it ends" {
+  run_as_written()
+  name_a_file("\u{feff}Bump")
+  Stdin.after(1s, "\r")
+  Stdin.after(10s, "q")
+  expect main() == 0 and Stdout.out.contains("3 slips in 3 marked letters.")
+}
+
+test "the pace sets when a letter is spoken" {
+  run_as_written()
+  (pace, beat) = each(("slow", 125ms), ("steady", 90ms), ("brisk", 70ms))
+  (offset, outcome) = each((0ms - 10ms, "0 slips"), (10ms, "1 slip"))
+  Env.arguments = ["--pace", pace]
+  name_a_file(each("Boo", "\u{feff}Boo"))
+  Stdin.after(1s, "\r")
+  Stdin.after(1s + beat * 31 + offset, "k")
+  Stdin.after(10s, "q")
+  expect main() == 0 and Stdout.out.contains("{outcome} in 1 marked letter.")
+}
+
+test "a file that's blank or isn't text is refused" {
+  (contents, reason) =
+    each(("".bytes, "nothing to say"), (" \n".bytes, "nothing to say"), ([u8(0xff)][..], "UTF-8"))
+  name_a_file(contents)
+  expect main() == 1 and Log.lines.any(line => line.contains("mine.txt") and line.contains(reason))
+  expect Stdout.out.is_empty()
+}
+
+test "a missing file is reported" {
+  Env.arguments = ["lost.txt"]
+  expect main() == 1 and Log.lines.any(line => line.contains("no such file"))
 }

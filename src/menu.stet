@@ -100,6 +100,12 @@ fn Menu.choose_pace(edit self) {
   ui.row(gap: 1, padding: (2, 0), () => {
     ui.label("Pace:")
     ui.tabs("pace", Pace.all.map(pace => pace.name), edit chosen, takes_focus: false)
+    ui.label(
+      "Your own script: watch-the-dummy FILE",
+      style: look.faint,
+      align: :right,
+      width: :fill,
+    )
   })
 
   @pace = Pace.all[chosen]
