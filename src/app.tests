@@ -44,8 +44,8 @@ test "the review shows the script, with each slip and its witnesses" {
   player.press("l")
   player.wait(9 + lead_out)
   expect player.sees("By a lamp") and player.sees("2 slips in 3 marked letters.")
-  expect player.sees("─                   Enzo Finn")
-  expect player.sees("─                        Finn")
+  expect player.sees("─────────────────── Enzo Finn")
+  expect player.sees("──────────────────────── Finn")
   expect player.sees("Seen by: Ada 0, Bert 0, Cleo 0, Dot 0, Enzo 1, Finn 2")
 }
 

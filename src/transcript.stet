@@ -99,8 +99,12 @@ pub fn rows(performance: Performance, start: Size, end: Size, layout: Layout) ->
 }
 
 fn note(passing: Str, slip: Slip, layout: Layout) -> List<Run> {
-  pointer = unicode.pad_end("{passing}└", layout.text_columns + gutter, '─')
-  [Run { text: pointer, style: Style { color: :red } }, Run { text: layout.names(slip.witnesses) }]
+  names = layout.names(slip.witnesses)
+
+  // The pointer runs on through the empty columns before the first name.
+  blank = names.size - names.trim_start().size - 1
+  pointer = unicode.pad_end("{passing}└", layout.text_columns + gutter + blank, '─')
+  [Run { text: pointer, style: Style { color: :red } }, Run { text: names[blank..] }]
 }
 
 fn glyph_style(performance: Performance, at: Size) -> Style {

@@ -30,15 +30,15 @@ test "each slip points to its own witnesses, and a hidden letter has none" {
       "By a lamp, a map",
       "       ││    │ └── Ada Bert Cleo Dot Enzo Finn",
       "       ││    └──── Ada Bert Cleo Dot Enzo Finn",
-      "       │└─────────                   Enzo Finn",
-      "       └──────────                        Finn",
+      "       │└─────────────────────────── Enzo Finn",
+      "       └───────────────────────────────── Finn",
     ],
   ]
 }
 
 test "a narrow screen has initials, and pointers allow for wide glyphs" {
   expect page(perform("人形人形人形人形p"), Layout(32))
-    == [["人形人形人形人形p", "                └───         E F"]]
+    == [["人形人形人形人形p", "                └─────────── E F"]]
 }
 
 test "lines break at line breaks, between words, and inside a word that's too long" {
