@@ -14,7 +14,18 @@ pub type App { menu: Menu, screen: Screen = :menu }
 
 pub fn App.new(take menu: Menu) -> App { App { menu } }
 
+// On a larger terminal the game sits in the middle, so that the eye can take it in at once.
+const max_columns = 100
+const max_rows = 28
+
 pub fn App.show(edit self) {
+  ui.with_size((columns, rows) => {
+    margins: (Size, Size) = (max(columns - max_columns, 0) / 2, max(rows - max_rows, 0) / 2)
+    ui.column(padding: margins, () => @show_screen())
+  })
+}
+
+fn App.show_screen(edit self) {
   match edit @screen {
     :menu => {
       @menu.show()

@@ -117,6 +117,12 @@ test "a small menu still lists the scripts" {
   expect player.sees("Encore")
 }
 
+test "the game is centered on a large terminal" {
+  var player = Player("Bump")
+  player.session.resize((200, 60))
+  expect player.screen().lines()[16].starts_with("{" ".repeat(50)} Test")
+}
+
 test "no keys alter the script or move it along" (choices: List<u8>) {
   var player = Player("A bump")
   for choice in choices.first_items(60) {

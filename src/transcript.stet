@@ -16,7 +16,6 @@ import ./spectator { Spectator }
 pub data Layout { text_columns: Size, uses_initials: Bool }
 
 const min_columns_for_names = 56
-const max_text_columns = 90
 
 // The stretch of a pointer that lies between the script and the names.
 const gutter = 2
@@ -24,7 +23,7 @@ const gutter = 2
 pub fn Layout.new(columns: Size) -> Layout {
   uses_initials = columns < min_columns_for_names
   names = Layout { text_columns: 0, uses_initials }.names(Spectator.all)
-  Layout { text_columns: (columns - gutter - names.size).clamp(1, max_text_columns), uses_initials }
+  Layout { text_columns: max(columns - gutter - names.size, 1), uses_initials }
 }
 
 // Each name has a column of its own, so that one spectator can be followed down the page.
