@@ -1,7 +1,6 @@
 // Types into the built program, PROGRAM, on a terminal of its own, and checks what it draws.
-//
-// Keep this to starting, a key or two and quitting. Test whole screens with a ui.Session.
 import exec
+import io
 import net
 import settings
 import tasks
@@ -16,6 +15,11 @@ fn wait_for(terminal: net.Conn, edit screen: tui.Pane, text: Str) {
 }
 
 fn main() {
+  // This is about 9 MB, or several long novels.
+  io.save(
+    "epic.txt",
+    "Boo! I said, and then I said it louder. Boo!\n{"And on it goes.\n".repeat(600_000)}FINIS",
+  )
   program = settings.program("PROGRAM") else panic("PROGRAM isn't set")
   options = exec.Start {
     input: :terminal,
@@ -25,16 +29,25 @@ fn main() {
     input_permit: exec.any_input(),
   }
 
-  // To pass arguments, write "{program} ARG" in place of `program`.
-  :started(child) = exec.start(program, options) else panic("it didn't start")
+  :started(child) = exec.start("{program} epic.txt", options) else panic("it didn't start")
   terminal = Exec.stream(child, :input) else panic("it has no terminal")
   var screen = tui.Pane.new(80, 24, 0)
-  wait_for(terminal, edit screen, "Opening Night")
-  terminal.add("\r".bytes)
-  wait_for(terminal, edit screen, "Good evening")
-  terminal.add(" ".bytes)
-  wait_for(terminal, edit screen, "Paused")
-  terminal.add("qq".bytes)
+  wait_for(terminal, edit screen, "epic.txt")
+
+  // Go on stage, kick far too early, walk off, and go to the end of the review.
+  for (keys, text) in [
+    ("\r", "Slips: 0"),
+    ("k", "■···"),
+    ("", "Slips: 2"),
+    (" q", "2 slips so far"),
+    ("", "─ Ada Bert Cleo Dot Enzo Finn"),
+    ("\x1b[F", "FINIS"),
+  ] {
+    terminal.add(keys.bytes)
+    wait_for(terminal, edit screen, text)
+  }
+
+  terminal.add("q".bytes)
 
   // Read to the end, since it can't end while the terminal's buffer is full.
   while tasks.limit_waits(10s, () => terminal.next()) is not none {}
