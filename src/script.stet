@@ -55,11 +55,18 @@ pub fn Script.glyph(self, at: Size) -> Str {
 }
 
 // Whether the glyph closes the lips. There's only silence before and after the script.
-pub fn Script.is_marked(self, at: Int) -> Bool { 0 <= at < @length() and closes_lips(@glyph(at)) }
+pub fn Script.is_marked(self, at: Int) -> Bool {
+  claim if result { 0 <= at < @length() }
+
+  // **The right letters.** A glyph of one byte is an ASCII character.
+  claim if 0 <= at < @length() and @glyph(at).size == 1 {
+    result == "BMPbmp".bytes.has(@glyph(at)[0])
+  }
+
+  0 <= at < @length() and closes_lips(@glyph(at))
+}
 
 fn closes_lips(glyph: Str) -> Bool {
-  claim if glyph.size == 1 { result == "BMPbmp".bytes.has(glyph[0]) }
-
   if glyph.size == 1 { return is_lip_letter(glyph[0]) }
 
   // Decomposing parts a letter from its accents, so that ṁ is an m.
