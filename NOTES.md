@@ -12,3 +12,15 @@
 4. **My script, all of it.** Every character is spoken once, in order and as written, whatever I press.
 5. **The right letters.** Every B, M and P is marked, in either case, and nothing else is.
 6. **A full account.** Afterward I'm shown the whole script, with every slip and its witnesses.
+
+## Other rules
+- Every character takes one beat, including a space, a punctuation mark or a line break. A letter with its accents is one character, and an accented B, M or P is marked.
+- A beat lasts 125 ms at the slow pace, 90 ms at steady and 70 ms at brisk. The audience keeps time in beats, so the pace changes only how quick the player has to be.
+- The letter under the ▼ has been spoken, so a gesture made then is too late for it.
+- There are 30 silent beats before the script and 12 after it. Gestures work in them, and holds and boredom fade as usual.
+- A gesture takes 4 beats, during which its own key is ignored. The other two still work.
+- A pause stops everything, and gestures are ignored in it. Esc and Q pause too. A stalled terminal delays the script and never jumps ahead.
+- Walking off earns no verdict. The review shows the slips so far, and dims what wasn't said.
+- The verdict is an ovation for no slips, warm for up to a fifth of the marked letters, polite for up to half, and silence beyond that.
+- A tab is drawn as →, and a control or zero-width character as ·. A line break scrolls past as ↵.
+- A file's byte-order mark isn't part of its script. A file that's blank, unreadable or not UTF-8 is refused with exit code 1, before the game starts.
