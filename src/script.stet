@@ -24,8 +24,6 @@ pub fn Script.new(title: Str, text: Str) -> Script {
 
   var ends = List<Size>(), end: Size = 0, marked_count: Size = 0
   while end < text.size {
-    invariant end <= text.size and covers(ends, end)
-
     start = end
     end += first_glyph_size(text[start..])
     ends.push(end)

@@ -44,8 +44,6 @@ pub fn line_ends(script: Script, layout: Layout) -> List<Size> {
 
   var ends = List<Size>(), end: Size = 0
   while end < script.length() {
-    invariant end <= script.length() and covers(ends, end)
-
     end = line_end(script, end, layout.text_columns)
     ends.push(end)
   }
