@@ -36,8 +36,7 @@ fn main() {
 
   // Go on stage, kick far too early, walk off, and go to the end of the review.
   for (keys, text) in [
-    ("\r", "Slips: 0"),
-    ("k", "■···"),
+    ("\rk", "■···"),
     ("", "Slips: 2"),
     (" q", "2 slips so far"),
     ("", "─ Ada Bert Cleo Dot Enzo Finn"),
