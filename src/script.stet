@@ -8,9 +8,17 @@ pub type Script {
   pub readonly marked_count: Size,
   // The byte at which each glyph ends. The next one starts there.
   ends: List<Size>,
+  // Whether each glyph is marked. A claim can count these, but not calls that might panic.
+  pub readonly marks: ProofOnly<List<Bool>>,
 }
   // The glyphs cover the text, with no gap and no overlap.
   claim covers(@ends, @text.size)
+  claim every end in @ends { @text.is_boundary(end) }
+  // The count that the verdict goes by is that of the glyphs which are marked.
+  claim @marks.size == @length() and @marked_count == @marks.count_of(true)
+  claim every at, mark in @marks {
+    if @is_marked(at) returns is_marked { mark == is_marked }
+  }
 
 // Whether pieces that end at these positions make up all of 0..size, and none is empty.
 pub spec fn covers(ends: [Size], size: Int) -> Bool {
@@ -23,14 +31,23 @@ pub fn Script.new(title: Str, text: Str) -> Script {
   claim result.text == text
 
   var ends = List<Size>(), end: Size = 0, marked_count: Size = 0
+  spec var marks: [Bool] = []
   while end < text.size {
+    invariant covers(ends, end) and end <= text.size
+    invariant marks.size == ends.size and marked_count == marks.count_of(true)
+    invariant every at, mark in marks {
+      mark == closes_lips(text[(if at == 0 { 0 } else { ends[at - 1] })..ends[at]])
+    }
+
     start = end
     end += first_glyph_size(text[start..])
     ends.push(end)
-    if closes_lips(text[start..end]) { marked_count += 1 }
+    is_marked = closes_lips(text[start..end])
+    if is_marked { marked_count += 1 }
+    spec marks = marks + [is_marked]
   }
 
-  Script { title, text, marked_count, ends }
+  Script { title, text, marked_count, ends, marks: proof_only(marks) }
 }
 
 type GlyphSize = Size where it > 0

@@ -29,3 +29,13 @@ test "an accent doesn't hide a marked letter" { expect marked("ṁ é p\u{301}")
 test "the marked letters are counted" { expect Script("", "Bump, ṁa!").marked_count == 4 }
 
 test "any text can be read out" (text: Text) { expect read_out(Script("", text)) == text }
+
+test "in all of Unicode, just B, M and P are marked, with or without an accent" {
+  var found = ""
+  for code in 0..=0x10ffff {
+    char = Char.of(u32(code)) else continue
+    if Script("", "{char}").marked_count > 0 { found.push_char(char) }
+  }
+
+  expect found == "BMPbmpḂḃḄḅḆḇḾḿṀṁṂṃṔṕṖṗ"
+}
