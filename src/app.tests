@@ -91,6 +91,25 @@ test "walking off earns no verdict" {
   expect player.sees("You walked off") and player.sees("1 slip so far") and player.sees("Bump")
 }
 
+test "leaving in the silence after the last character isn't walking off" {
+  (spoken, headline) = each((3, "You walked off"), (4, "Silence."))
+  var player = Player("Bump")
+  player.wait(lead_in + spoken)
+  player.press(" q")
+  expect player.sees(headline)
+}
+
+test "the review and the menu count the marked letters, and the verdict goes by that count" {
+  (slips, remark) = each((0, "ovation"), (2, "Warm"), (3, "Polite"), (5, "Polite"), (6, "Silence"))
+  var player = Player("{"ṁ".repeat(10 - slips)}{"é".repeat(20)}{"P".repeat(slips)}")
+  player.wait(lead_in)
+  player.press("k")
+  player.wait(30 + lead_out)
+  expect player.sees(remark) and player.sees(" {slips} slips in 10 marked letters.")
+  player.press("\r")
+  expect player.screen().lines().any(line => line.words().list() is ["│", "Test", "10", ..])
+}
+
 test "any review can be drawn at any size" (text: Text, columns: u8, rows: u8) {
   var player = Player("b{text}")
   player.session.resize((1, 1))

@@ -40,6 +40,8 @@ pub type Performance {
   }
   // Slips are in the script's order, so none is counted twice.
   claim every index in 1..@slips.size { @slips[index - 1].at < @slips[index].at }
+  // There are never more slips than marked letters spoken.
+  claim @slips.size <= @script.marks[..@spoken()].count_of(true)
 
 pub fn Performance.new(take script: Frozen<Script>) -> Performance {
   claim result.script.text == (old script).text and result.spoken() == 0

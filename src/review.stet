@@ -1,5 +1,6 @@
 // The screen after a performance: a verdict, and the transcript.
 import extra/term_ui as ui
+import ./audience { is_drawn }
 import ./look
 import ./performance { Performance }
 import ./spectator { Spectator }
@@ -41,13 +42,12 @@ fn summary(performance: Performance) {
   slips = performance.slips
   slip_count = slips.size.with_noun("slip", "slips")
   marked = performance.script.marked_count
-  if performance.spoken() < performance.script.length() {
+  if verdict(performance) is some(earned) {
+    ui.text(earned.remark, style: if earned is :ovation { look.safe } else { look.exposed })
+    ui.text("{slip_count} in {marked.with_noun("marked letter", "marked letters")}.")
+  } else {
     ui.text("You walked off before the end.", style: look.exposed)
     ui.text("{slip_count} so far. What you didn't say is dimmed.")
-  } else {
-    style = if slips.is_empty() { look.safe } else { look.exposed }
-    ui.text(verdict(slips.size, marked), style: style)
-    ui.text("{slip_count} in {marked.with_noun("marked letter", "marked letters")}.")
   }
 
   if not slips.is_empty() {
@@ -56,22 +56,49 @@ fn summary(performance: Performance) {
   }
 }
 
-fn verdict(slips: Size, marked: Size) -> Str {
-  if slips == 0 {
-    return "A standing ovation! They'd swear the dummy is alive."
+table Verdict | remark: Str {
+  ovation     | "A standing ovation! They'd swear the dummy is alive."
+  warm        | "Warm applause. Only the sharp-eyed have their doubts."
+  polite      | "Polite clapping. They know who did the talking."
+  silence     | "Silence. The dummy is looking for a new partner."
+}
+
+// There's no verdict until all of the script has been spoken.
+fn verdict(performance: Performance) -> Verdict? {
+  claim (result is none) == (performance.spoken() < performance.script.length())
+
+  spec slips = performance.slips.size
+  spec marked = performance.script.marks.count_of(true)
+  claim match result {
+    some(:ovation) => slips == 0
+    some(:warm) => 0 < slips * 5 <= marked
+    some(:polite) => slips * 2 <= marked < slips * 5
+    some(:silence) => slips <= marked < slips * 2
+    none => true
   }
 
-  if slips * 5 <= marked {
-    return "Warm applause. Only the sharp-eyed have their doubts."
+  // An ovation is never given, or withheld, unfairly.
+  claim if result is some(earned) {
+    (earned is :ovation) == every at in 0..performance.script.length() {
+      every who: Spectator {
+        if performance.script.is_marked(at) { is_drawn(who, performance.audience.cues, at) }
+      }
+    }
   }
 
-  if slips * 2 <= marked { return "Polite clapping. They know who did the talking." }
-  "Silence. The dummy is looking for a new partner."
+  if performance.spoken() < performance.script.length() { return none }
+  verdict_for(performance.slips.size, performance.script.marked_count)
+}
+
+fn verdict_for(slips: Size, marked: Size) -> Verdict {
+  if slips == 0 { return :ovation }
+  if slips * 5 <= marked { return :warm }
+  if slips * 2 <= marked { :polite } else { :silence }
 }
 
 test "the verdict goes by the share of marked letters that slipped" {
-  expect verdict(0, each(0, 20)).contains("ovation")
-  expect verdict(each(1, 4), 20).starts_with("Warm")
-  expect verdict(each(5, 10), 20).starts_with("Polite")
-  expect verdict(each(11, 20), 20).starts_with("Silence")
+  expect verdict_for(0, each(0, 20)).remark.contains("ovation")
+  expect verdict_for(each(1, 4), 20).remark.starts_with("Warm")
+  expect verdict_for(each(5, 10), 20).remark.starts_with("Polite")
+  expect verdict_for(each(11, 20), 20).remark.starts_with("Silence")
 }
