@@ -1,0 +1,131 @@
+// These tests read the review off the screen, as a player would.
+import extra/tui { Frame, Style }
+import ./cells { Cell }
+import ./samples { Phrases, Step }
+
+fn Review.draw(edit self, edit session: ui.Session) -> Frame {
+  session.render((edit provider) => with ui.View = edit provider { @show() })
+}
+
+// What's inside the panel, without its padding and its scrollbar.
+fn page(frame: Frame) -> List<List<Cell>> {
+  rows = cells.of(frame)
+  top = rows.find_where(row => row.any(cell => cell.text == "╭")) else return []
+  bottom = rows.find_where(row => row.any(cell => cell.text == "╰")) else return []
+  left = rows[top].find_where(cell => cell.text == "╭") else return []
+  right = rows[top].find_where(cell => cell.text == "╮") else return []
+  rows[top + 1..bottom].map(row => copy row[left + 2..right - 2])
+}
+
+type Shade = plain | hidden | slipped | unsaid | other
+
+fn shade(style: Style) -> Shade {
+  if style == Style {} { return :plain }
+  if style == Style { color: :green, bold: true } { return :hidden }
+  if style == Style { color: :red, bold: true, reverse: true } { return :slipped }
+  if style == Style { dim: true } { :unsaid } else { :other }
+}
+
+// A character of the script, and the names at the end of the pointer that starts under it.
+data Entry { text: Text, shade: Shade, names: Text }
+
+fn is_pointer(row: [Cell]) -> Bool { row.any(cell => cell.text == "└") }
+
+// Spaces can't be told from the blank end of a row, so they're left out.
+fn read_entries(rows: [List<Cell>]) -> List<Entry> {
+  var entries = List<Entry>()
+  for at, row in rows {
+    if is_pointer(row) { continue }
+    for column, cell in row {
+      if cell.text is "" | " " { continue }
+      names = follow_pointer(rows[at + 1..], column)
+      entries.push(Entry { text: cell.text, shade: shade(cell.style), names })
+    }
+  }
+
+  entries
+}
+
+fn follow_pointer(rows: [List<Cell>], column: Size) -> Text {
+  length = rows.find_where(row => row[column].text != "│") else rows.size
+  if length == rows.size or rows[length][column].text != "└" {
+    return if length == 0 { "" } else { "a loose end" }
+  }
+
+  cells.text(rows[length][column + 1..]).replace("─", "").words().list().join(" ")
+}
+
+fn expected_entries(steps: [Step], performance: Performance, uses_initials: Bool) -> List<Entry> {
+  var entries = List<Entry>()
+  for at, step in steps {
+    if step.piece.shown is " " | "↵" { continue }
+    slip = performance.slips.first_where(slip => slip.at == at)
+    witnesses = if slip is some(found) { copy found.witnesses } else { [] }
+    names = witnesses.map(who => if uses_initials { who.title[..1] } else { who.title }).join(" ")
+    expected: Shade = if at >= performance.beat() {
+      :unsaid
+    } else if not witnesses.is_empty() {
+      :slipped
+    } else if step.piece.is_marked {
+      :hidden
+    } else {
+      :plain
+    }
+
+    entries.push(Entry { text: step.piece.shown, shade: expected, names })
+  }
+
+  entries
+}
+
+// The narrowest has room for the panel, one wide glyph and everyone's initials.
+type Columns = Size where 22 <= it <= 100
+
+// This is tall enough to show the whole page, even with a row for each glyph and each slip.
+fn tall_screen(columns: Columns, steps: [Step]) -> (Int, Int) { (columns, 2 * steps.size + 20) }
+
+test "each character is shown as it went, and each pointer leads to its own witnesses" (
+  phrases: Phrases,
+  unsaid: u8?,
+  earlier_columns: Columns,
+  columns: Columns,
+) {
+  steps = samples.steps(phrases)
+  performance = samples.perform(steps, steps.size - (unsaid else 0) % (steps.size + 1))
+  var review = Review(performance), session = ui.Session.new((earlier_columns, 8))
+  _ = review.draw(edit session)
+  session.resize(tall_screen(columns, steps))
+  rows = page(review.draw(edit session))
+  expect read_entries(rows) == expected_entries(steps, performance, uses_initials: columns < 62)
+  expect rows.count(row => is_pointer(row)) == performance.slips.size
+}
+
+test "after walking off, a slip is red, a hidden letter is green and the rest is dimmed" {
+  steps = samples.steps([
+    samples.Phrase { gesture: none, pieces: [] },
+    samples.Phrase { gesture: :eyebrow_lift, pieces: [:capital_p] + [samples.Piece.space; 6] },
+    samples.Phrase { gesture: none, pieces: [:letter] },
+  ])
+
+  var review = Review(samples.perform(steps, steps.size - 2)), session = ui.Session.new((80, 24))
+  expect read_entries(page(review.draw(edit session))) == [
+    Entry { text: "a", shade: :plain, names: "" },
+    Entry { text: "b", shade: :slipped, names: "Ada Bert Cleo Dot Enzo Finn" },
+    Entry { text: "P", shade: :hidden, names: "" },
+    Entry { text: "b", shade: :slipped, names: "Finn" },
+    Entry { text: "a", shade: :unsaid, names: "" },
+    Entry { text: "b", shade: :unsaid, names: "" },
+  ]
+}
+
+test "the tally is of each spectator's own sightings" (phrases: Phrases) {
+  steps = samples.steps(phrases)
+  performance = samples.perform(steps, steps.size)
+  var review = Review(performance), session = ui.Session.new((80, 24))
+  text = review.draw(edit session).text()
+  entries = expected_entries(steps, performance, uses_initials: false)
+  tally = ["Ada", "Bert", "Cleo", "Dot", "Enzo", "Finn"].map(
+    name => "{name} {entries.count(entry => entry.names.contains(name))}"
+  )
+  expect text.contains("Seen by: {tally.join(", ")}\n") == not performance.slips.is_empty()
+}

@@ -1,0 +1,59 @@
+// Generated scripts and gestures, for the tests that read a screen.
+import ./performance { Performance }
+import ./script { Script }
+import ./spectator { Gesture }
+
+// One glyph, and how NOTES.md says that it's treated. No two of these join into one.
+pub table Piece | text: Str  | shown: Str | is_marked: Bool {
+  small_b       | "b"        | "b"        | true
+  space         | " "        | " "        | false
+  letter        | "a"        | "a"        | false
+  capital_p     | "P"        | "P"        | true
+  accented_m    | "m\u{307}" | "m\u{307}" | true
+  wide          | "人"       | "人"       | false
+  line_feed     | "\n"       | "↵"        | false
+  cyrillic_em   | "М"        | "М"        | false
+  flag          | "🇮🇪"       | "🇮🇪"       | false
+  tab           | "\t"       | "→"        | false
+  crlf          | "\r\n"     | "↵"        | false
+  escape        | "\x1b"     | "·"        | false
+  zero_width    | "\u{200b}" | "·"        | false
+  wide_b        | "b\u{903}" | "b\u{903}" | true
+}
+
+// A phrase is about as long as a hold, so eyes are often coming back in the middle of one.
+type Pieces = List<Piece> where it.size <= 16
+pub data Phrase { gesture: Gesture?, pieces: Pieces }
+pub type Phrases = List<Phrase> where it.size <= 6
+
+// A glyph, and the gesture that's made just before it.
+pub data Step { gesture: Gesture?, piece: Piece }
+
+// A script starts with a letter, since a blank one is refused, and each phrase ends in a marked
+// one.
+pub fn steps(phrases: [Phrase]) -> List<Step> {
+  var all: List<Step> = [Step { gesture: none, piece: :letter }]
+  for phrase in phrases {
+    for at, piece in phrase.pieces + [Piece.small_b] {
+      all.push(Step { gesture: if at == 0 { phrase.gesture } else { none }, piece })
+    }
+  }
+
+  all
+}
+
+pub fn script_of(steps: [Step]) -> Script {
+  Script("Test", steps.map(step => step.piece.text).join(""))
+}
+
+// Performs the script until this many glyphs have been spoken.
+pub fn perform(steps: [Step], spoken: Size) -> Performance {
+  var performance = Performance(Frozen.of(script_of(steps)))
+  while performance.beat() < 0 { performance.speak() }
+  for step in steps[..spoken] {
+    if step.gesture is some(gesture) { performance.make(gesture) }
+    performance.speak()
+  }
+
+  performance
+}
