@@ -103,9 +103,16 @@ pub fn Performance.slips_in(self, start: Int, end: Int) -> [Slip] {
     if start <= slip.at < end { result.has(slip) }
   }
 
+  // So the review finds a glyph's slip, if it has one, alone.
+  claim result.size <= end - start
+
   @slips[
     @slips.partition_point(slip => slip.at < start)..@slips.partition_point(slip => slip.at < end)
   ]
 }
 
-pub fn Performance.is_slip(self, at: Int) -> Bool { not @slips_in(at, at + 1).is_empty() }
+pub fn Performance.is_slip(self, at: Int) -> Bool {
+  claim result == any slip in @slips { slip.at == at }
+
+  not @slips_in(at, at + 1).is_empty()
+}

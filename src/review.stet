@@ -3,6 +3,7 @@ import extra/term_ui as ui
 import ./audience { is_drawn }
 import ./look
 import ./performance { Performance }
+import ./script { covers }
 import ./spectator { Spectator }
 import ./transcript { Layout }
 
@@ -10,6 +11,10 @@ import ./transcript { Layout }
 type Wrapping { layout: Layout, line_ends: Frozen<List<Size>> }
 
 pub type Review { pub readonly performance: Frozen<Performance>, wrapping: Wrapping? = none }
+  // The wrapping that's kept has all of this script.
+  claim if @wrapping is some(wrapping) {
+    covers(wrapping.line_ends.value, @performance.script.length())
+  }
 
 pub fn Review.new(take performance: Performance) -> Review {
   Review { performance: Frozen.of(performance) }
@@ -32,6 +37,8 @@ pub fn Review.show(edit self) {
 }
 
 fn Review.line_ends(edit self, layout: Layout) -> Frozen<List<Size>> {
+  claim covers(result.value, @performance.script.length())
+
   if @wrapping is some(wrapping) and wrapping.layout == layout { return wrapping.line_ends }
   line_ends = Frozen.of(transcript.line_ends(@performance.script.value, layout))
   @wrapping = Wrapping { layout, line_ends }

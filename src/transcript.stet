@@ -7,6 +7,7 @@
 //     └────────── Ada Bert Cleo Dot Enzo Finn
 import unicode
 import extra/tui { Run, Style }
+import ./audience { is_drawn }
 import ./look
 import ./performance { Performance, Slip }
 import ./script { Script, covers }
@@ -42,6 +43,11 @@ pub fn line_ends(script: Script, layout: Layout) -> List<Size> {
   // **A full account.** Every glyph is on exactly one line.
   claim covers(result, script.length())
 
+  // A line break isn't drawn, so it would be lost anywhere but at the end of a line.
+  claim every at in 0..script.length() {
+    if look.is_line_break(script.glyph(at)) { result.has(at + 1) }
+  }
+
   var ends = List<Size>(), end: Size = 0
   while end < script.length() {
     end = line_end(script, end, layout.text_columns)
@@ -56,6 +62,7 @@ fn line_end(script: Script, start: Size, columns: Size) -> Size {
   require start < script.length()
 
   claim start < result <= script.length()
+  claim every at in start..result - 1 { not look.is_line_break(script.glyph(at)) }
 
   var used = 0, word_start = start
   for at in start..script.length() {
@@ -105,6 +112,14 @@ fn note(passing: Str, slip: Slip, layout: Layout) -> List<Run> {
 }
 
 fn glyph_style(performance: Performance, at: Size) -> Style {
+  // What wasn't said is dimmed, each slip is lit, and a marked letter that nobody saw is green.
+  claim (result == look.faint) == (at >= performance.spoken())
+  claim (result == look.lit(look.caught)) == any slip in performance.slips { slip.at == at }
+  claim (result == look.safe)
+    == (at < performance.spoken()
+      and performance.script.is_marked(at)
+      and every who: Spectator { is_drawn(who, performance.audience.cues, at) })
+
   if at >= performance.spoken() { return look.faint }
   if performance.is_slip(at) { return look.lit(look.caught) }
   if performance.script.is_marked(at) { look.safe } else { look.plain }
