@@ -20,7 +20,8 @@
 - There are 30 silent beats before the script and 12 after it. Gestures work in them, and holds and boredom fade as usual.
 - A gesture takes 4 beats, during which its own key is ignored. The other two still work.
 - A pause stops everything, and gestures are ignored in it. Esc and Q pause too. A stalled terminal delays the script and never jumps ahead.
-- Walking off earns no verdict. The review shows the slips so far, and dims what wasn't said.
+- Walking off before the last character earns no verdict. The review shows the slips so far, and dims what wasn't said. Leaving in the silence after it only skips the wait.
+- The review has the whole account on a screen of 22 by 8 or more. On a short one its summary is cut, so that three rows are left for the script.
 - The verdict is an ovation for no slips, warm for up to a fifth of the marked letters, polite for up to half, and silence beyond that.
 - A tab is drawn as →, and a control or zero-width character as ·. A line break scrolls past as ↵.
 - A file's byte-order mark isn't part of its script. A file that's blank, unreadable or not UTF-8 is refused with exit code 1, before the game starts.

@@ -118,6 +118,7 @@ test "any review can be drawn at any size" (text: Text, columns: u8, rows: u8) {
   player.session.resize((Int(columns), Int(rows)))
   _ = player.screen()
   expect player.app.screen is :review(_)
+  if columns >= 22 and rows >= 8 { expect player.sees("│ b") }
 }
 
 test "the menu chooses another script and pace" {

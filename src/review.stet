@@ -20,8 +20,19 @@ pub fn Review.new(take performance: Performance) -> Review {
   Review { performance: Frozen.of(performance) }
 }
 
+// The panel's borders, and room in it for a line of the script with two of its slips.
+const min_panel_rows = 5
+
 pub fn Review.show(edit self) {
-  ui.column(padding: (2, 0), () => summary(@performance.value))
+  ui.with_size((_, rows) => {
+    // On a short screen the summary is cut, so that it can't crowd out the script.
+    height: ui.Length = :at_most(max(rows - min_panel_rows, 0))
+    ui.column(height: height, padding: (2, 0), () => summary(@performance.value))
+    @show_transcript()
+  })
+}
+
+fn Review.show_transcript(edit self) {
   title = copy @performance.script.title
   ui.panel(title, padding: (1, 0), () => ui.with_size((columns, _) => {
     // The scrollbar takes a column, and has a blank one before it.

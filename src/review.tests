@@ -1,6 +1,10 @@
 // These tests read the review off the screen, as a player would.
 import extra/tui { Frame, Style }
+import ./app { App }
 import ./cells { Cell }
+import ./controls
+import ./menu { Menu }
+import ./performance { lead_in }
 import ./samples { Phrases, Step }
 
 fn Review.draw(edit self, edit session: ui.Session) -> Frame {
@@ -79,10 +83,10 @@ fn expected_entries(steps: [Step], performance: Performance, uses_initials: Bool
 }
 
 // The narrowest has room for the panel, one wide glyph and everyone's initials.
-type Columns = Size where 22 <= it <= 100
+type Columns = Size where 22 <= it <= 160
 
 // This is tall enough to show the whole page, even with a row for each glyph and each slip.
-fn tall_screen(columns: Columns, steps: [Step]) -> (Int, Int) { (columns, 2 * steps.size + 20) }
+fn tall_screen(columns: Size, steps: [Step]) -> (Int, Int) { (columns, 2 * steps.size + 50) }
 
 test "each character is shown as it went, and each pointer leads to its own witnesses" (
   phrases: Phrases,
@@ -128,4 +132,78 @@ test "the tally is of each spectator's own sightings" (phrases: Phrases) {
     name => "{name} {entries.count(entry => entry.names.contains(name))}"
   )
   expect text.contains("Seen by: {tally.join(", ")}\n") == not performance.slips.is_empty()
+}
+
+// The whole game, since its margins and its footer take room from the review.
+type Player { app: App, session: ui.Session }
+
+fn Player.press(edit self, keys: Str) -> Frame {
+  @session.send_keys(keys)
+  @session.render((edit provider) => with ui.View = edit provider { @app.show() })
+}
+
+fn Player.wait(edit self, beats: Int) {
+  for _ in 0..beats {
+    @session.advance(90ms)
+    _ = @press("")
+  }
+}
+
+// Plays the steps by their keys, on a tiny screen for speed, and then leaves the stage.
+fn play(steps: [Step]) -> Player {
+  menu = Menu([samples.script_of(steps)], :steady)
+  var player = Player { app: App(menu), session: ui.Session.new((1, 1)) }
+  _ = player.press("\r")
+  player.wait(lead_in)
+  for step in steps {
+    if step.gesture is some(gesture) { _ = player.press("{controls.key_for(gesture)}") }
+    player.wait(1)
+  }
+
+  _ = player.press(" q")
+  player
+}
+
+// Scrolls down a row at a time, and expects each screen to be the next window on the whole page.
+fn expect_whole_account(steps: [Step], size: (Int, Int)) {
+  var player = play(steps)
+  player.session.resize(size)
+  var window = page(player.press(""))
+  expect window.size >= 3
+
+  performance = samples.perform(steps, steps.size)
+  columns = window[0].size + 5  // `page` leaves out this much of the panel.
+  var review = Review(performance), session = ui.Session.new(tall_screen(columns, steps))
+  rows = page(review.draw(edit session))
+  length = (rows.find_last_where(row => not cells.text(row).is_blank()) else 0) + 1
+  for first in 0..=max(length - window.size, 0) {
+    expect window == rows[first..first + window.size]
+    window = page(player.press("\x1b[B"))
+  }
+}
+
+type Rows = Size where 8 <= it <= 40
+
+test "at any size from 22 by 8, the whole account can be scrolled through" (
+  phrases: Phrases,
+  columns: Columns,
+  rows: Rows,
+) {
+  expect_whole_account(samples.steps(phrases), (columns, rows))
+}
+
+const busy_phrase = samples.Phrase {
+  gesture: :eyebrow_lift,
+  pieces: [:wide, :capital_p, :space, :letter, :accented_m, :crlf, :tab, :wide_b, :space, :small_b],
+}
+
+test "the smallest screens that the game is played on have the whole account" {
+  expect_whole_account(samples.steps([busy_phrase; 6]), (each(22, 48, 80), each(8..=14)))
+}
+
+test "a short screen keeps the verdict and the count" {
+  var player = play(samples.steps([busy_phrase; 6]))
+  player.session.resize((48, each(8..=14)))
+  text = player.press("").text()
+  expect text.contains("Silence.") and text.contains("24 slips in 30 marked letters.")
 }
