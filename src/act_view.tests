@@ -1,5 +1,7 @@
 import extra/tui { Frame }
+import ./cells { Cell }
 import ./performance { lead_in }
+import ./samples { Phrases, Piece }
 import ./script { Script }
 
 type Player { act: Act, session: ui.Session, has_ended: Bool = false }
@@ -150,4 +152,97 @@ test "any script can be drawn at any size" (text: Text, columns: u8, rows: u8) {
   player.wait(3)
   player.session.resize((Int(columns), Int(rows)))
   _ = player.screen()
+}
+
+// The game is never drawn larger than this.
+type Columns = Size where 48 <= it <= 101
+type Rows = Size where 8 <= it <= 29
+
+// Plays the phrases by their keys, and calls `check` after each gesture and each beat.
+fn play_through(phrases: [samples.Phrase], size: (Int, Int), check: fn(Frame, Performance)) {
+  steps = samples.steps(phrases)
+  var player = Player(samples.script_of(steps).text, (1, 1))
+  player.session.resize(size)
+  check(player.screen(), player.act.performance)
+  for at, step in steps {
+    if step.gesture is some(gesture) {
+      player.press("{controls.key_for(gesture)}")
+      check(player.screen(), player.act.performance)
+    }
+
+    expect player.act.performance.beat() == at
+    player.wait(1)
+    check(player.screen(), player.act.performance)
+  }
+}
+
+// The script's row and the rail below it, and the column of the ▼.
+data Ticker { letters: List<Cell>, rail: List<Cell>, mouth: Size }
+
+fn read_ticker(frame: Frame) -> Ticker {
+  rows = cells.of(frame)
+  for at, row in rows {
+    if row.find_where(cell => cell.text == "▼") is some(mouth) {
+      return Ticker { letters: rows[at + 1], rail: rows[at + 2], mouth }
+    }
+  }
+
+  panic("there's no ▼")
+}
+
+// A glyph of the script or a silent beat, and the column at which it should start.
+data Placed { at: Int, piece: Piece, column: Int }
+
+// What should be wholly on screen, when the glyph that was spoken last is under the ▼.
+fn Ticker.expected(self, phrases: [samples.Phrase], beat: Int) -> List<Placed> {
+  steps = samples.steps(phrases)
+  var placed = List<Placed>(), column = 0
+  for at in -@letters.size..steps.size + @letters.size {
+    piece = steps.get(at)?.piece else :space
+    placed.push(Placed { at, piece, column })
+    column += tui.display_width(piece.shown)
+  }
+
+  shift = @mouth - placed[@letters.size + beat - 1].column
+  placed
+    .map(glyph => Placed { ..glyph, column: glyph.column + shift })
+    .filter(glyph => 0 <= glyph.column <= @letters.size - tui.display_width(glyph.piece.shown))
+}
+
+test "each character in turn stands under the ▼, between its neighbors, and is lit if it's marked" (
+  phrases: Phrases,
+  columns: Columns,
+  rows: Rows,
+) {
+  play_through(phrases, (columns, rows), (frame, performance) => {
+    drawn = read_ticker(frame)
+    for glyph in drawn.expected(phrases, performance.beat()) {
+      cell = drawn.letters[glyph.column]
+      expect (cell.text, cell.style.reverse) == (glyph.piece.shown, glyph.piece.is_marked)
+    }
+  })
+}
+
+test "behind the ▼, each slip has a red cross and each hidden letter a green tick" (
+  phrases: Phrases,
+  columns: Columns,
+) {
+  play_through(phrases, (columns, 8), (frame, performance) => {
+    drawn = read_ticker(frame)
+    for glyph in drawn.expected(phrases, performance.beat()) {
+      if glyph.at >= performance.beat() { break }
+      (mark, color): (Str, tui.Color) = if performance.slips.any(slip => slip.at == glyph.at) {
+        ("✗", :red)
+      } else if glyph.piece.is_marked {
+        ("✓", :green)
+      } else {
+        ("─", :usual)
+      }
+
+      expect drawn.rail[glyph.column].text == mark
+      expect drawn.letters[glyph.column].style.color == color
+    }
+
+    expect frame.text().contains("Slips: {performance.slips.size}\n")
+  })
 }
