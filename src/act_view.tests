@@ -3,6 +3,7 @@ import ./cells { Cell }
 import ./performance { lead_in }
 import ./samples { Phrases, Piece }
 import ./script { Script }
+import ./spectator { Spectator }
 
 type Player { act: Act, session: ui.Session, has_ended: Bool = false }
 
@@ -244,5 +245,102 @@ test "behind the ▼, each slip has a red cross and each hidden letter a green t
     }
 
     expect frame.text().contains("Slips: {performance.slips.size}\n")
+  })
+}
+
+// Who watches the performer on each of the next beats, if no other gesture is made.
+fn watchers_to_come(take performance: Performance, beats: Size) -> List<List<Spectator>> {
+  var run = performance, watchers = List<List<Spectator>>()
+  for _ in 0..beats {
+    watchers.push(run.audience.watchers())
+    run.speak()
+  }
+
+  watchers
+}
+
+test "ahead of the ▼, the rail and the lit letters say who will be watching" (
+  phrases: Phrases,
+  columns: Columns,
+) {
+  play_through(phrases, (columns, 8), (frame, performance) => {
+    drawn = read_ticker(frame)
+    watchers = watchers_to_come(performance, columns)
+    for glyph in drawn.expected(phrases, performance.beat()) {
+      watching = watchers.get(glyph.at - performance.beat()) else continue
+      (mark, color): (Str, tui.Color) = match watching.size {
+        0 => ("━", :green)
+        6 => ("─", :usual)
+        else => ("╍", :yellow)
+      }
+
+      for cell in drawn.rail[glyph.column..][..tui.display_width(glyph.piece.shown)] {
+        expect (cell.text, cell.style.color) == (mark, color)
+      }
+
+      if glyph.piece.is_marked {
+        expect drawn.letters[glyph.column].style.color
+          == if watching.is_empty() { :green } else { :yellow }
+      }
+    }
+  })
+}
+
+// What's drawn above and below a spectator's name.
+data Seat { eyes: Text, interest: Text }
+
+fn read_seat(rows: [List<Cell>], who: Spectator) -> Seat {
+  // Below the names are the bars, a blank row, two rows of gauges and the keys.
+  names = rows.size - 6
+  start = cells.text(rows[names]).bytes.find_bytes(who.title) else panic("{who.title} has no seat")
+  middle = start + who.title.size / 2
+  Seat {
+    eyes: cells.text(rows[names - 2][middle - 3..middle + 4]),
+    interest: cells.text(rows[names + 1][middle - 4..middle + 4]),
+  }
+}
+
+test "each seat and each name on the stage says where its spectator will look next" (
+  phrases: Phrases,
+  columns: Columns,
+) {
+  play_through(phrases, (columns, 24), (frame, performance) => {
+    rows = cells.of(frame)
+    text = frame.text()
+    for who in Spectator.all {
+      is_watching = performance.audience.watchers().has(who)
+      expect read_seat(rows, who).eyes == if is_watching { "│● ●  │" } else { "│  ● ●│" }
+
+      // A narrower screen cuts off the names on the stage.
+      if columns >= 58 {
+        expect text.contains("{who.title} ┄┄┄┄┄►") == is_watching
+        expect text.contains("◄┄┄┄┄┄ {who.title}") == not is_watching
+      }
+    }
+  })
+}
+
+test "each seat's bars say how long each gesture would hold its spectator" (
+  phrases: Phrases,
+  columns: Columns,
+) {
+  play_through(phrases, (columns, 14), (frame, performance) => {
+    rows = cells.of(frame)
+    for gesture in Gesture.all {
+      var tried = copy performance.audience
+      tried.see(gesture)
+      for who in Spectator.all {
+        bar = read_seat(rows, who).interest.words().list()[Int(gesture)].char_list()
+        sevenths = "·▁▂▃▄▅▆▇".char_list().find(bar[1]) else panic("that's not a bar")
+        expect bar[0] == "JKL".char_list()[Int(gesture)]
+
+        // A bar is rounded up to a seventh of a fresh hold, and holds don't add up.
+        fresh = who.hold(gesture, 0)
+        held = performance.audience.hold_left(who)
+        expect max(held, fresh * (sevenths - 1) / 7)
+          <= tried.hold_left(who)
+          <= max(held, fresh * sevenths / 7)
+      }
+    }
   })
 }

@@ -87,6 +87,10 @@ pub fn Audience.boredom(self, who: Spectator, gesture: Gesture) -> Boredom {
 
 // For how many of the coming beats this spectator's eyes will stay on the dummy.
 pub fn Audience.hold_left(self, who: Spectator) -> Int {
+  claim every later: Int {
+    later < @beat or (later < @beat + result) == is_drawn(who, @cues, later)
+  }
+
   max(@minds[Int(who)].looks_back_at - @beat, 0)
 }
 
@@ -99,10 +103,16 @@ pub fn Audience.watchers(self) -> List<Spectator> {
 
 // For how many of the coming beats nobody will be watching the performer.
 pub fn Audience.shortest_hold(self) -> Int {
+  claim every who: Spectator { result <= @hold_left(who) }
+  claim any who: Spectator { result == @hold_left(who) }
+
   Spectator.all.map(who => @hold_left(who)).min() else panic("there are spectators")
 }
 
 // In how many beats everybody will be.
 pub fn Audience.longest_hold(self) -> Int {
+  claim every who: Spectator { result >= @hold_left(who) }
+  claim any who: Spectator { result == @hold_left(who) }
+
   Spectator.all.map(who => @hold_left(who)).max() else panic("there are spectators")
 }

@@ -1,8 +1,10 @@
 // The script as it scrolls past the performer's mouth, over a rail that shows how far ahead the
 // audience's eyes are held.
 import extra/tui { Frame, Style }
+import ./audience { is_drawn }
 import ./look
 import ./performance { Performance }
+import ./spectator { Spectator }
 
 pub const rows = 3
 
@@ -46,6 +48,20 @@ table Status     | rail: Str | style: Style | letter: Style {
 }
 
 fn status_at(performance: Performance, at: Int) -> Status {
+  // The rail says just what the audience will do, if no other gesture is made.
+  spec cues = performance.audience.cues
+  spec is_ahead = at >= performance.beat()
+  spec is_unseen = every who: Spectator { is_drawn(who, cues, at) }
+  spec is_seen_by_all = every who: Spectator { not is_drawn(who, cues, at) }
+  claim match result {
+    :covered => is_ahead and is_unseen
+    :partly_covered => is_ahead and not is_unseen and not is_seen_by_all
+    :uncovered => is_ahead and is_seen_by_all
+    :spoken => not is_ahead and not performance.script.is_marked(at)
+    :hidden => not is_ahead and performance.script.is_marked(at) and is_unseen
+    :slipped => any slip in performance.slips { slip.at == at }
+  }
+
   ahead = at - performance.beat()
   if ahead >= performance.audience.longest_hold() { return :uncovered }
   if ahead >= performance.audience.shortest_hold() { return :partly_covered }
