@@ -18,7 +18,7 @@
 - A beat lasts 125 ms at the slow pace, 90 ms at steady and 70 ms at brisk. The audience keeps time in beats, so the pace changes only how quick the player has to be.
 - The letter under the ▼ has been spoken, so a gesture made then is too late for it.
 - There are 30 silent beats before the script and 12 after it. Gestures work in them, and holds and boredom fade as usual.
-- A gesture takes 4 beats, during which its own key is ignored. The other two still work.
+- A gesture takes 4 beats, during which its own key is ignored and its gauge is empty. The other two still work.
 - A pause stops everything, and gestures are ignored in it. Esc and Q pause too. A stalled terminal delays the script and never jumps ahead.
 - Walking off before the last character earns no verdict. The review shows the slips so far, and dims what wasn't said. Leaving in the silence after it only skips the wait.
 - The review has the whole account on a screen of 22 by 8 or more. On a short one its summary is cut, so that three rows are left for the script.

@@ -30,7 +30,7 @@ fn draw(act: Act, rows: Size) {
   }
 
   ui.canvas(height: :fixed(controls.gauge_rows), (edit frame) => {
-    controls.draw_gauges(edit frame, audience)
+    controls.draw_gauges(edit frame, act.performance)
   })
 
   ui.key_help()

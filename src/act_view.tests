@@ -106,6 +106,8 @@ test "a gauge drains when its gesture is made" {
   var player = Player("Hello")
   expect player.sees(" ■■■■■■■■■■■■■■■■")
   player.press("k")
+  expect player.sees(" ················")
+  player.wait(4)
   expect player.sees(" ■···············")
 }
 
@@ -343,4 +345,37 @@ test "each seat's bars say how long each gesture would hold its spectator" (
       }
     }
   })
+}
+
+// The gauges are on the last row but one, in the order of their keys.
+fn read_gauge(frame: Frame, gesture: Gesture) -> Int {
+  cells.text(cells.of(frame)[frame.rows - 2]).words().list()[Int(gesture)].count("■")
+}
+
+fn letters_hidden_by(gesture: Gesture, take performance: Performance) -> Int {
+  var tried = performance
+  tried.make(gesture)
+  watchers_to_come(tried, 30).count(watching => watching.is_empty())
+}
+
+test "a gauge says how many letters its key would hide" (phrases: Phrases, columns: Columns) {
+  play_through(phrases, (columns, 8), (frame, performance) => {
+    for gesture in Gesture.all {
+      blocks = read_gauge(frame, gesture)
+      hidden = letters_hidden_by(gesture, performance)
+
+      // With help from an earlier gesture's hold, it may hide more.
+      is_alone = performance.audience.watchers() == Spectator.all
+      expect if is_alone { hidden == blocks } else { hidden >= blocks }
+    }
+  })
+}
+
+test "a gauge is empty while its key is ignored" {
+  var player = Player("Hello")
+  player.press("l")
+  player.wait(3)
+  expect read_gauge(player.screen(), :eyebrow_lift) == 0
+  player.wait(1)
+  expect read_gauge(player.screen(), :eyebrow_lift) == 5
 }

@@ -67,6 +67,12 @@ pub fn Audience.see(edit self, gesture: Gesture) {
   // **Gestures help.** However stale it is, a gesture never brings anyone's eyes back sooner.
   claim every who: Spectator { @hold_left(who) >= (old self).hold_left(who) }
 
+  // Holds overlap, and don't add up.
+  claim every who: Spectator {
+    @hold_left(who)
+      == max((old self).hold_left(who), who.hold(gesture, (old self).boredom(who, gesture)))
+  }
+
   for who in Spectator.all { @minds[Int(who)].see(who, gesture, @beat) }
   @cues.push(Cue { beat: @beat, gesture })
 }
