@@ -43,9 +43,15 @@ pub spec fn is_drawn(who: Spectator, cues: [Cue], beat: Int) -> Bool {
   last.beat <= beat < last.beat + hold or is_drawn(who, earlier, beat)
 }
 
+// Whether the gesture wasn't made in the 170 beats before this one.
+pub spec fn is_rested(cues: [Cue], gesture: Gesture, beat: Int) -> Bool {
+  every cue in cues { cue.gesture != gesture or cue.beat + 170 <= beat }
+}
+
 // Boredom with a gesture rises each time that it's seen, and then fades by one with each beat.
 spec fn boredom_at(who: Spectator, gesture: Gesture, cues: [Cue], beat: Int) -> Int {
   claim 0 <= result <= max_boredom
+  claim if is_rested(cues, gesture, beat) { result == 0 }
 
   last = cues.last() else return 0
   earlier = cues[..cues.size - 1]
@@ -67,10 +73,17 @@ pub fn Audience.see(edit self, gesture: Gesture) {
   // **Gestures help.** However stale it is, a gesture never brings anyone's eyes back sooner.
   claim every who: Spectator { @hold_left(who) >= (old self).hold_left(who) }
 
+  // **Gestures wear thin.** Seeing one leaves everyone more bored with it, up to the limit.
+  claim every who: Spectator {
+    @boredom(who, gesture) >= min((old self).boredom(who, gesture) + 28, 170)
+  }
+
   // Holds overlap, and don't add up.
   claim every who: Spectator {
-    @hold_left(who)
-      == max((old self).hold_left(who), who.hold(gesture, (old self).boredom(who, gesture)))
+    @minds[Int(who)].looks_back_at == max(
+      old @minds[Int(who)].looks_back_at,
+      @beat + who.hold(gesture, (old self).boredom(who, gesture)),
+    )
   }
 
   for who in Spectator.all { @minds[Int(who)].see(who, gesture, @beat) }
@@ -88,6 +101,8 @@ fn Mind.boredom(self, gesture: Gesture, beat: Int) -> Boredom {
 }
 
 pub fn Audience.boredom(self, who: Spectator, gesture: Gesture) -> Boredom {
+  claim result == boredom_at(who, gesture, @cues, @beat)
+
   @minds[Int(who)].boredom(gesture, @beat)
 }
 

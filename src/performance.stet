@@ -1,5 +1,5 @@
 // One run through a script, in front of an audience. Glyph n is spoken on beat n.
-import ./audience { Audience, Cue, is_drawn }
+import ./audience { Audience, Cue, is_drawn, is_rested }
 import ./script { Script }
 import ./spectator { Gesture, Spectator }
 
@@ -86,10 +86,20 @@ pub fn Performance.make(edit self, gesture: Gesture) {
       old @audience.cues + [Cue { beat: @beat(), gesture }]
     }
 
+  // **Gestures help.** One that wasn't made in the last 170 beats is fresh, and holds everyone.
+  claim if is_rested(old @audience.cues, gesture, @beat()) {
+    every who: Spectator { @audience.hold_left(who) >= 7 }
+  }
+
   if not @is_making(gesture) { @audience.see(gesture) }
 }
 
 pub fn Performance.is_making(self, gesture: Gesture) -> Bool {
+  // A key is never ignored unless its own gesture began in the last 4 beats.
+  claim if result {
+    any cue in @audience.cues { cue.gesture == gesture and @beat() < cue.beat + 4 }
+  }
+
   latest = @audience.cues.last_where(cue => cue.gesture == gesture) else return false
   @beat() < latest.beat + gesture_beats
 }
