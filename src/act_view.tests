@@ -26,7 +26,7 @@ fn Player.screen(edit self) -> Frame {
 }
 
 fn Player.press(edit self, keys: Str) {
-  @session.send_keys(keys)
+  @session.send_keys(keys, uses_alt: false)
   _ = @screen()
 }
 
@@ -113,12 +113,40 @@ test "a gauge drains when its gesture is made" {
 
 test "a pause stops the script and the dummy" {
   var player = Player("Boo")
-  player.press(" k")
+  player.press("{each(" ", "\x1b", "q", "Q")}k")
   player.wait(50)
   expect player.act.performance.beat() == 0 and player.sees("Paused")
-  player.press(" ")
+  player.press(each(" ", "\x1b"))
   player.wait(1)
-  expect player.sees("Slips: 1")
+  expect player.sees("Slips: 1") and not player.sees("Paused") and not player.has_ended
+}
+
+table Pause | starts: Str | ends: Str {
+  space     | " "         | " "
+  escape    | "\x1b"      | "\x1b"
+  q         | "q"         | "\x1b"
+}
+
+test "pauses, and the keys that are pressed in them, make no difference" (
+  phrases: Phrases,
+  pauses: List<Pause?>,
+) {
+  steps = samples.steps(phrases)
+  var player = Player(samples.script_of(steps).text, (48, 8))
+  for at, step in steps {
+    if step.gesture is some(gesture) { player.press("{controls.key_for(gesture)}") }
+    if pauses.get(at) is some(some(pause)) {
+      player.press("{pause.starts}jkl")
+      player.wait(3)
+      player.press(pause.ends)
+    }
+
+    player.wait(1)
+  }
+
+  unpaused = samples.perform(steps, steps.size)
+  expect player.act.performance.audience == unpaused.audience
+  expect player.act.performance.slips == unpaused.slips
 }
 
 test "a stall doesn't jump over any of the script" {

@@ -1,3 +1,4 @@
+import ./audience { Audience }
 import ./performance { lead_in, lead_out }
 import ./script { Script }
 
@@ -82,6 +83,46 @@ test "a late gesture doesn't close the review, and r starts afresh" {
   expect player.sees("3 slips")
   player.press("r")
   expect player.sees("Slips: 0")
+}
+
+fn Player.wait_for(edit self, time: Duration) {
+  for _ in 0..time.ms() / 5 {
+    @session.advance(5ms)
+    _ = @screen()
+  }
+}
+
+test "trying again keeps the script and the pace that were chosen, and nothing else" {
+  (down, text) = each(("", "Bump"), ("\x1b[B", "One more"))
+  (sideways, beat) = each(("\x1b[D", 125ms), ("", 90ms), ("\x1b[C", 70ms))
+  (walks_off, key) = each((true, "r"), (false, "R"))
+  var player = Player("Bump")
+  player.session.resize((48, 8))
+  player.press(" q\r{down}{sideways}\r")
+  for _ in 0..2 {
+    player.press("jkl")
+    player.wait_for(beat * (lead_in + if walks_off { 6 } else { text.size + lead_out }))
+    if walks_off { player.press(" q") }
+    expect player.sees("1 slip") or player.sees("3 slips")
+
+    // The arrows scroll the review, and mustn't reach the menu.
+    player.press("\x1b[B\x1b[C{key}")
+    :act(act) = player.app.screen else panic("it isn't on stage")
+    expect act.performance.script.text == text and act.pace.beat == beat and not act.is_paused
+    expect act.performance.audience == Audience(-lead_in) and act.performance.slips.is_empty()
+  }
+}
+
+test "Esc leads from the review to the menu, and Q quits from either" {
+  var player = after_standing_still("Bump")
+  if each(false, true) {
+    player.session.send_keys("\x1b", uses_alt: false)
+    expect player.sees("Tonight's bill")
+  }
+
+  expect not player.session.has_quit()
+  player.press(each("q", "Q"))
+  expect player.session.has_quit()
 }
 
 test "walking off earns no verdict" {

@@ -63,6 +63,19 @@ test "the pace sets when a letter is spoken" {
   expect main() == 0 and Stdout.out.contains("{outcome} in 1 marked letter.")
 }
 
+test "Esc pauses a real terminal, alone or with another key close behind it" {
+  run_as_written()
+  name_a_file("Boo")
+  Stdin.after(1s, "\r")
+
+  // The kick only hides the B if its hold stands still during the pause.
+  Stdin.after(1s + 90ms * 25, each("k\x1b", "k\x1bj"))
+  Stdin.after(1m, "\x1b")
+  Stdin.after(2m, "q")
+  expect main() == 0 and Stdout.out.contains("Paused")
+  expect Stdout.out.contains("0 slips in 1 marked letter.")
+}
+
 test "a file that's blank or isn't text is refused" {
   (contents, reason) =
     each(("".bytes, "nothing to say"), (" \n".bytes, "nothing to say"), ([u8(0xff)][..], "UTF-8"))
