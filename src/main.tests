@@ -51,6 +51,19 @@ test "the player's own script comes first, and is reviewed when it ends" {
   expect main() == 0 and Stdout.out.contains("3 slips in 3 marked letters.")
 }
 
+test "a file's text is loaded as it stands, but for one byte-order mark" (
+  before: Text,
+  after: Text,
+  has_mark: Bool,
+) {
+  run_as_written()
+  text = " \r\n{before}\u{feff}Bump{after}\r\n\n"
+  Fs.files["acts/mine.txt"] = concat([if has_mark { "\u{feff}" } else { "" }, text])
+  Env.arguments = ["acts/mine.txt"]
+  script = load(cli.read<Options>("watch-the-dummy").files[0])
+  expect script.text == text and script.title == "mine.txt"
+}
+
 test "the pace sets when a letter is spoken" {
   run_as_written()
   (pace, beat) = each(("slow", 125ms), ("steady", 90ms), ("brisk", 70ms))
