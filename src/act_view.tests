@@ -278,6 +278,28 @@ test "behind the ▼, each slip has a red cross and each hidden letter a green t
   })
 }
 
+test "the latest slip is called out, with its own letter and witnesses" (phrases: Phrases) {
+  steps = samples.steps(phrases)
+  play_through(phrases, (48, 8), (frame, performance) => {
+    text = frame.text()
+    if performance.slips.last() is some(slip) and performance.beat() <= slip.at + 12 {
+      names = slip.witnesses.map(who => who.title).join(", ")
+      expect text.lines()[4].trim() == "{names} saw that “{steps[slip.at].piece.shown}”!"
+    } else {
+      expect not text.contains("saw that")
+    }
+  })
+}
+
+test "the bar in the heading fills as the script is spoken" {
+  var player = Player("Hello")
+  expect not player.sees("Test  █")
+  player.wait(2)
+  expect player.sees("Test  █") and player.sees("░  Slips")
+  player.wait(3)
+  expect player.sees("█  Slips")
+}
+
 // Who watches the performer on each of the next beats, if no other gesture is made.
 fn watchers_to_come(take performance: Performance, beats: Size) -> List<List<Spectator>> {
   var run = performance, watchers = List<List<Spectator>>()

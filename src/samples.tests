@@ -21,20 +21,22 @@ pub table Piece | text: Str  | shown: Str | is_marked: Bool {
   wide_b        | "b\u{903}" | "b\u{903}" | true
 }
 
-// A phrase is about as long as a hold, so eyes are often coming back in the middle of one.
 type Pieces = List<Piece> where it.size <= 16
-pub data Phrase { gesture: Gesture?, pieces: Pieces }
+
+// A phrase ends in a run of b's that can outlast any hold, so that slips have all sorts of
+// witnesses.
+type RunLength = Size where 1 <= it <= 22
+pub data Phrase { gesture: Gesture?, pieces: Pieces, run_length: RunLength = 1 }
 pub type Phrases = List<Phrase> where it.size <= 6
 
 // A glyph, and the gesture that's made just before it.
 pub data Step { gesture: Gesture?, piece: Piece }
 
-// A script starts with a letter, since a blank one is refused, and each phrase ends in a marked
-// one.
+// A script starts with a letter, since a blank one is refused.
 pub fn steps(phrases: [Phrase]) -> List<Step> {
   var all: List<Step> = [Step { gesture: none, piece: :letter }]
   for phrase in phrases {
-    for at, piece in phrase.pieces + [Piece.small_b] {
+    for at, piece in phrase.pieces + List.filled(phrase.run_length, Piece.small_b) {
       all.push(Step { gesture: if at == 0 { phrase.gesture } else { none }, piece })
     }
   }

@@ -47,6 +47,10 @@ test "lines break at line breaks, between words, and inside a word that's too lo
   expect wrapped("ventriloquist", 5) == ["ventr", "iloqu", "ist"]
 }
 
+test "every kind of line break ends a line" {
+  expect wrapped("one{each("\n", "\r", "\r\n", "\u{2028}", "\u{2029}")}two", 20) == ["one", "two"]
+}
+
 table Piece  | text: Str {
   letter     | "a"
   marked     | "B"
