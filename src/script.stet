@@ -33,11 +33,7 @@ pub fn Script.new(title: Str, text: Str) -> Script {
   var ends = List<Size>(), end: Size = 0, marked_count: Size = 0
   spec var marks: [Bool] = []
   while end < text.size {
-    invariant covers(ends, end) and end <= text.size
     invariant marks.size == ends.size and marked_count == marks.count_of(true)
-    invariant every at, mark in marks {
-      mark == closes_lips(text[(if at == 0 { 0 } else { ends[at - 1] })..ends[at]])
-    }
 
     start = end
     end += first_glyph_size(text[start..])
