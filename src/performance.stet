@@ -54,7 +54,12 @@ pub fn Performance.new(take script: Frozen<Script>) -> Performance {
 pub fn Performance.beat(self) -> Int { @audience.beat }
 
 // How many glyphs have been spoken.
-pub fn Performance.spoken(self) -> Size { @beat().clamp(0, @script.length()) }
+pub fn Performance.spoken(self) -> Size {
+  claim every at in 0..@script.length() { (at < result) == (at < @beat()) }
+  claim result <= @script.length()
+
+  @beat().clamp(0, @script.length())
+}
 
 pub fn Performance.is_over(self) -> Bool {
   claim if result { @spoken() == @script.length() }
