@@ -21,6 +21,7 @@
 - A gesture takes 4 beats, during which its own key is ignored and its gauge is empty. The other two still work.
 - A pause stops everything, and gestures are ignored in it. Esc and Q pause too. A stalled terminal delays the script and never jumps ahead.
 - Walking off before the last character earns no verdict. The review shows the slips so far, and dims what wasn't said. Leaving in the silence after it only skips the wait.
+- A short screen gives up the stage, and below 14 rows the seats. Below 58 columns the names on the stage may be cut off.
 - The review has the whole account on a screen of 22 by 8 or more. On a short one its summary is cut, so that three rows are left for the script.
 - The verdict is an ovation for no slips, warm for up to a fifth of the marked letters, polite for up to half, and silence beyond that.
 - A tab is drawn as →, and a control or zero-width character as ·. A line break scrolls past as ↵.
