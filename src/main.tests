@@ -1,6 +1,7 @@
 // These tests run the real main on a fake terminal. Time is simulated, so waiting takes no time.
 import sockets { FakeSignals }
 import system { FakeDisk, FakeEnv, FakeLog, FakeStdin, FakeStdout }
+import tasks
 import unix { FakeTerminal }
 
 with Env = FakeEnv.new(),
@@ -86,6 +87,42 @@ test "Esc pauses a real terminal, alone or with another key close behind it" {
   Stdin.after(1m, "\x1b")
   Stdin.after(2m, "q")
   expect main() == 0 and Stdout.out.contains("Paused")
+  expect Stdout.out.contains("0 slips in 1 marked letter.")
+}
+
+// A time in which the terminal takes no output, counted from the program's start.
+data Stall { start: Duration, end: Duration }
+
+type StallingTerminal { stalls: List<Stall>, started: MonotonicTime }
+
+StallingTerminal is Stdout {
+  forward write, flush
+
+  fn write_unbuffered(self, data: [u8], more_ms: Int) -> Stdout.write_unbuffered {
+    for stall in @stalls {
+      now = Clock.monotonic() - @started
+      if stall.start <= now < stall.end and tasks.sleep(stall.end - now) is not :woke {
+        return :canceled
+      }
+    }
+
+    Stdout.write_unbuffered(data, more_ms)
+  }
+}
+
+fn main_with_stalls(take stalls: List<Stall>) -> u8 {
+  with Stdout = StallingTerminal { stalls, started: Clock.monotonic() } { main() }
+}
+
+test "a letter isn't spoken while the terminal is frozen" {
+  run_as_written()
+  name_a_file("Boo")
+  Stdin.after(1s, "\r")
+
+  // The screen freezes with the B five beats away, and the player kicks as soon as it moves again.
+  Stdin.after(10s + 100ms, "k")
+  Stdin.after(20s, "q")
+  expect main_with_stalls([Stall { start: 1s + 90ms * 25, end: 10s }]) == 0
   expect Stdout.out.contains("0 slips in 1 marked letter.")
 }
 
