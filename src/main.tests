@@ -3,6 +3,8 @@ import sockets { FakeSignals }
 import system { FakeDisk, FakeEnv, FakeLog, FakeStdin, FakeStdout }
 import tasks
 import unix { FakeTerminal }
+import extra/tui
+import ./cells
 
 with Env = FakeEnv.new(),
   Fs, Disk = FakeDisk.new(),
@@ -124,6 +126,50 @@ test "a letter isn't spoken while the terminal is frozen" {
   Stdin.after(20s, "q")
   expect main_with_stalls([Stall { start: 1s + 90ms * 25, end: 10s }]) == 0
   expect Stdout.out.contains("0 slips in 1 marked letter.")
+}
+
+// What has stood under the ▼, on the screens that the terminal was given.
+fn seen_under_pointer() -> Text {
+  var pane = tui.Pane.new(Terminal.columns, Terminal.rows, 0), seen = List<Text>()
+  for call in Stdout.write_unbuffered.calls {
+    _ = pane.push(call.args.data)
+    rows = cells.of(pane.frame(0))
+    if rows[1].find_where(cell => cell.text == "▼") is some(column) {
+      seen.push(rows[2][column].text)
+    }
+  }
+
+  seen.dedup()
+  seen.join("").trim()
+}
+
+// Each stall begins some time after the last one ended.
+type Milliseconds = Int where 0 <= it <= 3000
+data Hiccup { gap: Milliseconds, length: Milliseconds }
+type Hiccups = List<Hiccup> where it.size <= 8
+
+test "however the terminal stalls, each character in turn is seen under the ▼" (
+  hiccups: Hiccups,
+  pace: Pace,
+) {
+  run_as_written()
+  (Terminal.columns, Terminal.rows) = (48, 8)
+  text = "abcdefghijklmnopqrstuvwxyz"
+  Env.arguments = ["--pace", pace.name]
+  name_a_file(text)
+
+  var stalls = List<Stall>(), end = 1s
+  for hiccup in hiccups {
+    start = end + Duration.from_ms(hiccup.gap)
+    end = start + Duration.from_ms(hiccup.length)
+    stalls.push(Stall { start, end })
+  }
+
+  Stdin.after(1s, "\r")
+  Stdin.after(end + 10s, "q")
+  expect main_with_stalls(stalls) == 0
+  expect seen_under_pointer() == text
+  expect Stdout.out.contains("3 slips in 3 marked letters.")
 }
 
 test "a file that's blank or isn't text is refused" {
