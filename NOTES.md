@@ -1,6 +1,7 @@
 # Notes
 
 ## Open questions
+- Should the script wait for a screen that lags? It waits once the terminal stops taking output, but the system first buffers some, about 30 characters' worth on Linux, and a remote connection may buffer much more. Those are spoken unseen, and can slip. The alternative is to have the terminal confirm each frame, which would slow the game on a distant connection.
 - Do silent letters count, as in "lamb" and "phone"? The spec speaks of letters and not of sounds, so they do.
 - Do other alphabets have marked letters? The spec names only B, M and P, so Cyrillic М and Greek π aren't marked.
 - Can a spectator miss a gesture? Here the dummy sits on the performer's knee, so everyone sees every gesture, wherever they were looking.
@@ -19,7 +20,8 @@
 - The letter under the ▼ has been spoken, so a gesture made then is too late for it.
 - There are 30 silent beats before the script and 12 after it. Gestures work in them, and holds and boredom fade as usual.
 - A gesture takes 4 beats, during which its own key is ignored and its gauge is empty. The other two still work.
-- A pause stops everything, and gestures are ignored in it. Esc and Q pause too. A stalled terminal delays the script and never jumps ahead.
+- A pause stops everything, and gestures are ignored in it. Esc and Q pause too.
+- While the terminal takes no output, the script waits, and keys still work. Missed beats are never made up for.
 - Walking off before the last character earns no verdict. The review shows the slips so far, and dims what wasn't said. Leaving in the silence after it only skips the wait.
 - A short screen gives up the stage, and below 14 rows the seats. Below 58 columns the names on the stage may be cut off.
 - The review has the whole account on a screen of 22 by 8 or more. On a short one its summary is cut, so that three rows are left for the script.

@@ -8,6 +8,7 @@ import ./performance { Performance, lead_out }
 import ./seats
 import ./spectator { Gesture }
 import ./stage
+import ./stall
 import ./ticker
 
 const min_rows_for_seats = 14
@@ -47,8 +48,9 @@ fn play(edit act: Act) -> Bool {
     act.is_paused = true
   }
 
-  // A beat that comes late isn't made up for, so a stalled terminal never jumps over a letter.
-  if not ui.every("beat", act.pace.beat) { return false }
+  // A beat that comes late, or while the screen is frozen, isn't made up for. So the script never
+  // jumps over a letter.
+  if not ui.every("beat", act.pace.beat) or stall.is_stalled() { return false }
   act.performance.speak()
   act.performance.is_over()
 }

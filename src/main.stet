@@ -12,6 +12,7 @@ import ./app { App }
 import ./menu { Menu }
 import ./repertoire
 import ./script { Script }
+import ./stall
 
 // A ventriloquist's game. Draw every eye to the dummy just before you say B, M or P.
 data Options {
@@ -41,10 +42,12 @@ fn load(file: cli.File) -> Script {
 
 fn run_on_screen(edit app: App) -> ui.Ending {
   options = ui.Options { uses_mouse: false, uses_alt: false }
-  (ending, received) = terminal.full_screen(time_to_stop, screen => with ScreenIo = screen.io() {
-    ui.run(edit app, options, (edit draft, edit provider) => with ui.View = edit provider {
-      draft.show()
-    })
+  (ending, received) = terminal.full_screen(time_to_stop, screen => {
+    with ScreenIo = screen.io(), ScreenIo = stall.Detector {} {
+      ui.run(edit app, options, (edit draft, edit provider) => with ui.View = edit provider {
+        draft.show()
+      })
+    }
   })
 
   // If a signal stopped the program, it exits by that signal once main has returned.
