@@ -4,7 +4,10 @@
 - Should the script wait for a screen that lags? It waits once the terminal stops taking output, but the system first buffers some, about 30 characters' worth on Linux, and a remote connection may buffer much more. Those are spoken unseen, and can slip. The alternative is to have the terminal confirm each frame, which would slow the game on a distant connection.
 - Do silent letters count, as in "lamb" and "phone"? The spec speaks of letters and not of sounds, so they do.
 - Do other alphabets have marked letters? The spec names only B, M and P, so Cyrillic М and Greek π aren't marked.
+- Are other forms of B, M and P marked? Only those with accents are, so the full-width Ｂ, the mathematical 𝐁 and the letters ƀ and ɓ aren't.
 - Can a spectator miss a gesture? Here the dummy sits on the performer's knee, so everyone sees every gesture, wherever they were looking.
+- Should a character that can't be drawn whole get a stand-in? The terminal library leaves out a sign that's joined to the front of a digit or a letter, such as Arabic U+0600 and U+06DD, and some accents of a letter that has 16 or more. The rest of it is drawn, and it takes its beat.
+- Should the review ask before it closes? Esc and Q pause the act but close the review, which can't be opened again. So one that's pressed just after the act ends loses the account.
 
 ## Rules that must always hold
 1. **Fair slips.** I get a slip exactly when I speak a marked letter while someone is watching me, and its witnesses are exactly the people who were watching.
