@@ -22,7 +22,7 @@ fn Player.screen(edit self) -> Text {
 fn Player.sees(edit self, text: Str) -> Bool { @screen().contains(text) }
 
 fn Player.press(edit self, keys: Str) {
-  @session.send_keys(keys)
+  @session.send_keys(keys, uses_alt: false)
   _ = @screen()
 }
 
@@ -90,6 +90,50 @@ fn Player.wait_for(edit self, time: Duration) {
     @session.advance(5ms)
     _ = @screen()
   }
+}
+
+test "Esc and Q that come just too late to pause don't close the review" {
+  var player = after_standing_still("a big map")
+  for key in ["\x1b", "q"] {
+    player.wait_for(200ms)
+    player.press(key)
+  }
+
+  player.wait_for(2s)
+  expect player.sees("3 slips in 3 marked letters.") and not player.session.has_quit()
+  player.press("\x1b")
+  expect player.sees("Tonight's bill")
+}
+
+test "a third Q doesn't close the review, and an ignored one doesn't start its second again" {
+  var player = Player("Good evening, ladies and gentlemen")
+  player.wait(lead_in + 10)
+  player.press("q")
+  player.wait_for(50ms)
+  player.press("q")
+  for pause in [50ms, 750ms] {
+    player.wait_for(pause)
+    player.press("q")
+  }
+
+  player.wait_for(400ms)
+  expect player.sees("You walked off before the end.") and not player.session.has_quit()
+  player.press("q")
+  expect player.session.has_quit()
+}
+
+test "R works at once, and the next review has a first second of its own" {
+  var player = after_standing_still("Bump")
+  player.wait_for(each(100ms, 2s))
+  player.press("r")
+  expect player.sees("Slips: 0")
+  player.wait(lead_in + 4 + lead_out)
+  player.wait_for(995ms)
+  player.press("q")
+  expect player.sees("3 slips in 3 marked letters.") and not player.session.has_quit()
+  player.wait_for(20ms)
+  player.press("q")
+  expect player.session.has_quit()
 }
 
 test "trying again keeps the script and the pace that were chosen, and nothing else" {
