@@ -95,12 +95,21 @@ test "Esc pauses a real terminal, alone or with another key close behind it" {
 // A time in which the terminal takes no output, counted from the program's start.
 data Stall { start: Duration, end: Duration }
 
-type StallingTerminal { stalls: List<Stall>, started: MonotonicTime }
+// It also takes `lag` over every write.
+type StallingTerminal { stalls: List<Stall>, lag: Duration, started: MonotonicTime }
+
+// When the terminal finished taking each write.
+shared type Timeline { times: List<MonotonicTime> = [] }
+shared port Taken = Timeline { add }
+with Taken = Timeline {}
+
+fn Timeline.add(edit self, time: MonotonicTime) { @times.push(time) }
 
 StallingTerminal is Stdout {
   forward write, flush
 
   fn write_unbuffered(self, data: [u8], more_ms: Int) -> Stdout.write_unbuffered {
+    if @lag > 0ms and tasks.sleep(@lag) is not :woke { return :canceled }
     for stall in @stalls {
       now = Clock.monotonic() - @started
       if stall.start <= now < stall.end and tasks.sleep(stall.end - now) is not :woke {
@@ -108,12 +117,13 @@ StallingTerminal is Stdout {
       }
     }
 
+    Taken.add(Clock.monotonic())
     Stdout.write_unbuffered(data, more_ms)
   }
 }
 
-fn main_with_stalls(take stalls: List<Stall>) -> u8 {
-  with Stdout = StallingTerminal { stalls, started: Clock.monotonic() } { main() }
+fn main_with_stalls(take stalls: List<Stall>, lag: Duration = 0ms) -> u8 {
+  with Stdout = StallingTerminal { stalls, lag, started: Clock.monotonic() } { main() }
 }
 
 test "a letter isn't spoken while the terminal is frozen" {
@@ -148,6 +158,18 @@ type Milliseconds = Int where 0 <= it <= 3000
 data Hiccup { gap: Milliseconds, length: Milliseconds }
 type Hiccups = List<Hiccup> where it.size <= 8
 
+// They begin once the player has gone on stage, after a second.
+fn stalls_from(hiccups: [Hiccup]) -> List<Stall> {
+  var stalls = List<Stall>(), end = 1s
+  for hiccup in hiccups {
+    start = end + Duration.from_ms(hiccup.gap)
+    end = start + Duration.from_ms(hiccup.length)
+    stalls.push(Stall { start, end })
+  }
+
+  stalls
+}
+
 test "however the terminal stalls, each character in turn is seen under the ▼" (
   hiccups: Hiccups,
   pace: Pace,
@@ -158,18 +180,70 @@ test "however the terminal stalls, each character in turn is seen under the ▼"
   Env.arguments = ["--pace", pace.name]
   name_a_file(text)
 
-  var stalls = List<Stall>(), end = 1s
-  for hiccup in hiccups {
-    start = end + Duration.from_ms(hiccup.gap)
-    end = start + Duration.from_ms(hiccup.length)
-    stalls.push(Stall { start, end })
-  }
-
+  stalls = stalls_from(hiccups)
   Stdin.after(1s, "\r")
-  Stdin.after(end + 10s, "q")
+  Stdin.after((stalls.last()?.end else 1s) + 10s, "q")
   expect main_with_stalls(stalls) == 0
   expect seen_under_pointer() == text
   expect Stdout.out.contains("3 slips in 3 marked letters.")
+}
+
+// How long the terminal showed the review, before it showed the menu or the game ended.
+fn time_on_review() -> Duration {
+  var pane = tui.Pane.new(Terminal.columns, Terminal.rows, 0), shown: MonotonicTime? = none
+  for at, call in Stdout.write_unbuffered.calls {
+    _ = pane.push(call.args.data)
+    is_review = pane.frame(0).text().contains("try again")
+    if shown is some(start) {
+      if not is_review { return Taken.times[at] - start }
+    } else if is_review {
+      shown = Taken.times[at]
+    }
+  }
+
+  if shown is some(start) { Clock.monotonic() - start } else { 0ms }
+}
+
+table PauseKey | typed: Str {
+  q            | "q"
+  capital_q    | "Q"
+  escape       | "\x1b"
+  space        | " "
+}
+
+type Gap = Int where 0 <= it <= 700
+data Press { gap: Gap, key: PauseKey }
+type Presses = List<Press> where it.size <= 12
+
+// The act lasts 43 beats, so the keys may begin at any point in it, or just after it.
+type Beats = Int where 0 <= it <= 45
+
+test "no key that pauses or walks off closes the review before it has been up for a second" (
+  pace: Pace,
+  beats: Beats,
+  presses: Presses,
+  hiccups: Hiccups,
+  lag: Gap?,
+) {
+  run_as_written()
+  (Terminal.columns, Terminal.rows) = (48, 8)
+  Env.arguments = ["--pace", pace.name]
+  name_a_file("b")
+  Stdin.after(1s, "\r")
+  var time = 1s + pace.beat * beats
+  for press in presses {
+    time += Duration.from_ms(press.gap)
+    Stdin.after(time, press.key.typed)
+  }
+
+  // Then the player leans on Q until the game quits.
+  stalls = stalls_from(hiccups)
+  for count in 1..=((stalls.last()?.end else 0s) + 6s).ms() / 50 {
+    Stdin.after(time + 50ms * count, "q")
+  }
+
+  expect main_with_stalls(stalls, Duration.from_ms(lag else 0)) == 0
+  expect time_on_review() >= 1s
 }
 
 test "a file that's blank or isn't text is refused" {
