@@ -7,7 +7,6 @@
 - Are other forms of B, M and P marked? Only those with accents are, so the full-width Ｂ, the mathematical 𝐁 and the letters ƀ and ɓ aren't.
 - Can a spectator miss a gesture? Here the dummy sits on the performer's knee, so everyone sees every gesture, wherever they were looking.
 - Should a character that can't be drawn whole get a stand-in? The terminal library leaves out a sign that's joined to the front of a digit or a letter, such as Arabic U+0600 and U+06DD, and some accents of a letter that has 16 or more. The rest of it is drawn, and it takes its beat.
-- Should the review ask before it closes? Esc and Q pause the act but close the review, which can't be opened again. So one that's pressed just after the act ends loses the account.
 
 ## Rules that must always hold
 1. **Fair slips.** I get a slip exactly when I speak a marked letter while someone is watching me, and its witnesses are exactly the people who were watching.
@@ -16,6 +15,7 @@
 4. **My script, all of it.** Every character is spoken once, in order and as written, whatever I press.
 5. **The right letters.** Every B, M and P is marked, in either case, and nothing else is.
 6. **A full account.** Afterward I'm shown the whole script, with every slip and its witnesses.
+7. **Time to see it.** A key that I press to pause or to walk off never closes my review before it has been up for a second.
 
 ## Other rules
 - Every character takes one beat, including a space, a punctuation mark or a line break. A letter with its accents is one character, and an accented B, M or P is marked.
@@ -26,6 +26,8 @@
 - A pause stops everything, and gestures are ignored in it. Esc and Q pause too.
 - While the terminal takes no output, the script waits, and keys still work. Missed beats are never made up for.
 - Walking off before the last character earns no verdict. The review shows the slips so far, and dims what wasn't said. Leaving in the silence after it only skips the wait.
+- Q and Esc do nothing in a review's first second. They aren't saved for later, and don't start the second again. R, Enter, scrolling and Ctrl-C work at once, and the review never asks before it closes.
+- That second begins when the terminal has taken the review's first frame, so a long script or a frozen screen doesn't use it up.
 - A short screen gives up the stage, and below 14 rows the seats. Below 58 columns the names on the stage may be cut off.
 - The review has the whole account on a screen of 22 by 8 or more. On a short one its summary is cut, so that three rows are left for the script.
 - The verdict is an ovation for no slips, warm for up to a fifth of the marked letters, polite for up to half, and silence beyond that.

@@ -30,21 +30,26 @@ fn App.show_screen(edit self) {
     :menu => {
       @menu.show()
       if ui.is_pressed(:enter, help: "go on stage") { @screen = :act(@menu.chosen_act()) }
+      if is_quit_pressed() { ui.quit() }
       footer("↑↓ script  ←→ pace")
     }
     :act(act) => if act_view.show(edit act) { @screen = :review(Review(act.performance)) }
     :review(review) => {
       review.show()
+      is_too_soon = review.is_in_first_second()
       if controls.is_typed('R', help: "try again") { @screen = :act(@menu.chosen_act()) }
-      if ui.is_pressed(:enter, help: "menu") or ui.is_pressed(:escape) { @screen = :menu }
+      if ui.is_pressed(:enter, help: "menu") { @screen = :menu }
+      if ui.is_pressed(:escape) and not is_too_soon { @screen = :menu }
+      if is_quit_pressed() and not is_too_soon { ui.quit() }
       footer("↑↓ scroll")
     }
   }
 }
 
+fn is_quit_pressed() -> Bool { controls.is_typed('Q', help: "quit") }
+
 // `key_help` doesn't know what the widgets do with the arrows, so the caller says.
 fn footer(arrows: Str) {
-  if controls.is_typed('Q', help: "quit") { ui.quit() }
   ui.row(gap: 2, () => {
     ui.label(arrows, style: look.faint)
     ui.key_help()

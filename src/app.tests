@@ -136,6 +136,15 @@ test "R works at once, and the next review has a first second of its own" {
   expect player.session.has_quit()
 }
 
+test "Enter and scrolling work at once" {
+  var player = after_standing_still("{"\n".repeat(30)}The end")
+  expect player.sees("ovation") and not player.sees("The end")
+  player.press("\x1b[F")
+  expect player.sees("The end")
+  player.press("\r")
+  expect player.sees("Tonight's bill")
+}
+
 test "trying again keeps the script and the pace that were chosen, and nothing else" {
   (down, text) = each(("", "Bump"), ("\x1b[B", "One more"))
   (sideways, beat) = each(("\x1b[D", 125ms), ("", 90ms), ("\x1b[C", 70ms))
@@ -159,6 +168,7 @@ test "trying again keeps the script and the pace that were chosen, and nothing e
 
 test "Esc leads from the review to the menu, and Q quits from either" {
   var player = after_standing_still("Bump")
+  player.wait_for(1.1s)
   if each(false, true) {
     player.session.send_keys("\x1b", uses_alt: false)
     expect player.sees("Tonight's bill")

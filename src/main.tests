@@ -1,4 +1,5 @@
 // These tests run the real main on a fake terminal. Time is simulated, so waiting takes no time.
+import sim
 import sockets { FakeSignals }
 import system { FakeDisk, FakeEnv, FakeLog, FakeStdin, FakeStdout }
 import tasks
@@ -18,13 +19,15 @@ test "q quits, and the terminal is put back" {
   // If the q were lost, the program would rightly keep running.
   run_as_written()
   Stdin.after(1s, "\r ")
-  Stdin.after(2s, "qq")
+  Stdin.after(2s, "q")
+  Stdin.after(3.2s, "q")
   expect main() == 0 and Terminal.mode is :normal
   expect Stdout.out.contains("Opening Night")
 }
 
-test "Ctrl-C isn't a success" {
+test "Ctrl-C isn't a success, and works in a review's first second too" {
   run_as_written()
+  if each(false, true) { Stdin.after(900ms, "\r q") }
   Stdin.after(1s, "\x03")
   expect main() == 130
 }
@@ -226,6 +229,10 @@ test "no key that pauses or walks off closes the review before it has been up fo
   lag: Gap?,
 ) {
   run_as_written()
+
+  // A real terminal hands over a waiting key at once. A fake that took 2 ms over it would always
+  // lose to the next beat, if a lagging frame had made that overdue.
+  sim.set_max_delay(0ms)
   (Terminal.columns, Terminal.rows) = (48, 8)
   Env.arguments = ["--pace", pace.name]
   name_a_file("b")
@@ -242,6 +249,7 @@ test "no key that pauses or walks off closes the review before it has been up fo
     Stdin.after(time + 50ms * count, "q")
   }
 
+  Stdin.after(5m, "\x03")  // If it never does, this fails the test.
   expect main_with_stalls(stalls, Duration.from_ms(lag else 0)) == 0
   expect time_on_review() >= 1s
 }

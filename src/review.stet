@@ -5,12 +5,18 @@ import ./look
 import ./performance { Performance }
 import ./script { covers }
 import ./spectator { Spectator }
+import ./stall
 import ./transcript { Layout }
 
 // The script as it was last wrapped. A long one takes too long to wrap again for each frame.
 type Wrapping { layout: Layout, line_ends: Frozen<List<Size>> }
 
-pub type Review { pub readonly performance: Frozen<Performance>, wrapping: Wrapping? = none }
+pub type Review {
+  pub readonly performance: Frozen<Performance>,
+  wrapping: Wrapping? = none,
+  // When it reached the screen, by `ui.elapsed`.
+  shown_at: Duration? = none,
+}
   // The wrapping that's kept has all of this script.
   claim if @wrapping is some(wrapping) {
     covers(wrapping.line_ends.value, @performance.script.length())
@@ -24,12 +30,23 @@ pub fn Review.new(take performance: Performance) -> Review {
 const min_panel_rows = 5
 
 pub fn Review.show(edit self) {
+  // The first frame may be slow to wrap, or wait for the terminal, so the time is taken after it.
+  if @shown_at is none and ui.every("shown", 10ms) and not stall.is_stalled() {
+    @shown_at = ui.elapsed()
+  }
+
   ui.with_size((_, rows) => {
     // On a short screen the summary is cut, so that it can't crowd out the script.
     height: ui.Length = :at_most(max(rows - min_panel_rows, 0))
     ui.column(height: height, padding: (2, 0), () => summary(@performance.value))
     @show_transcript()
   })
+}
+
+// Q and Esc also pause the act, so in a review's first second they're taken to be meant for that.
+pub fn Review.is_in_first_second(self) -> Bool {
+  shown_at = @shown_at else return true
+  ui.elapsed() - shown_at < 1s
 }
 
 fn Review.show_transcript(edit self) {

@@ -34,11 +34,11 @@ fn main() {
   var screen = tui.Pane.new(80, 24, 0)
   wait_for(terminal, edit screen, "epic.txt")
 
-  // Go on stage, kick far too early, walk off, and go to the end of the review.
+  // Go on stage, kick far too early, walk off with two Qs to spare, and go to the review's end.
   for (keys, text) in [
     ("\rk", "■···"),
     ("", "Slips: 2"),
-    (" q", "2 slips so far"),
+    (" qqq", "2 slips so far"),
     ("", "─ Ada Bert Cleo Dot Enzo Finn"),
     ("\x1b[F", "FINIS"),
   ] {
@@ -46,6 +46,8 @@ fn main() {
     wait_for(terminal, edit screen, text)
   }
 
+  // The review ignores Q for its first second.
+  _ = tasks.sleep(2s)
   terminal.add("q".bytes)
 
   // Read to the end, since it can't end while the terminal's buffer is full.
