@@ -57,6 +57,26 @@ test "the review keeps a blank line" {
     == ["one", "", "two"]
 }
 
+test "a sign that can't be drawn leaves a ·, which takes no beat and moves no pointer" {
+  var player = Player("a \u{600}1 \u{600}b z")
+  player.wait(lead_in + 7)
+  expect player.sees("a 1· b· z") and player.sees("saw that “b·”!")
+  player.wait(lead_out - 1)
+  expect player.app.screen is :act(_)
+  player.wait(1)
+  expect player.sees("1 slip in 1 marked letter.")
+  expect player.sees("│ a 1· b· z ") and player.sees("│      └─")
+}
+
+test "a letter is shown with up to 15 accents, and a · if it has more" {
+  (accents, mark) = each((15, ""), (16, "·"), (20, "·"))
+  shown = "a b{"\u{301}".repeat(15)}{mark} z"
+  var player = Player("a b{"\u{301}".repeat(accents)} z")
+  expect player.sees(shown)
+  player.wait(lead_in + 5 + lead_out)
+  expect player.sees(shown) and player.sees("1 slip in 1 marked letter.")
+}
+
 test "every slip can be scrolled to, even on a line that's taller than the screen" {
   var player = after_standing_still("{"b".repeat(40)}\nThe end"), seen = Set<Int>()
   for _ in 0..30 {
