@@ -248,8 +248,9 @@ test "each character in turn stands under the ▼, between its neighbors, and is
   play_through(phrases, (columns, rows), (frame, performance) => {
     drawn = read_ticker(frame)
     for glyph in drawn.expected(phrases, performance.beat()) {
-      cell = drawn.letters[glyph.column]
-      expect (cell.text, cell.style.reverse) == (glyph.piece.shown, glyph.piece.is_marked)
+      letters = drawn.letters[glyph.column..][..tui.display_width(glyph.piece.shown)]
+      expect cells.text(letters) == glyph.piece.shown
+      expect letters.all(cell => cell.style.reverse == glyph.piece.is_marked)
     }
   })
 }

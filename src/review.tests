@@ -1,4 +1,5 @@
 // These tests read the review off the screen, as a player would.
+import unicode
 import extra/tui { Frame, Style }
 import ./app { App }
 import ./cells { Cell }
@@ -62,7 +63,7 @@ fn follow_pointer(rows: [List<Cell>], column: Size) -> Text {
 fn expected_entries(steps: [Step], performance: Performance, uses_initials: Bool) -> List<Entry> {
   var entries = List<Entry>()
   for at, step in steps {
-    if step.piece.shown is " " | "↵" { continue }
+    if step.piece.shown == "↵" { continue }
     slip = performance.slips.first_where(slip => slip.at == at)
     witnesses = if slip is some(found) { copy found.witnesses } else { [] }
     names = witnesses.map(who => if uses_initials { who.title[..1] } else { who.title }).join(" ")
@@ -76,7 +77,11 @@ fn expected_entries(steps: [Step], performance: Performance, uses_initials: Bool
       :plain
     }
 
-    entries.push(Entry { text: step.piece.shown, shade: expected, names })
+    // The pointer starts under the letter, and not under a · that follows it.
+    for index, text in unicode.graphemes(step.piece.shown).list() {
+      if text == " " { continue }
+      entries.push(Entry { text, shade: expected, names: if index == 0 { names } else { "" } })
+    }
   }
 
   entries

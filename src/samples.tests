@@ -3,6 +3,9 @@ import ./performance { Performance }
 import ./script { Script }
 import ./spectator { Gesture }
 
+const overfull_e: Text = "e" + "\u{301}".repeat(16)
+const cut_e: Text = "e" + "\u{301}".repeat(15) + "·"
+
 // One glyph, and how NOTES.md says that it's treated. No two of these join into one.
 pub table Piece | text: Str  | shown: Str | is_marked: Bool {
   small_b       | "b"        | "b"        | true
@@ -19,6 +22,9 @@ pub table Piece | text: Str  | shown: Str | is_marked: Bool {
   escape        | "\x1b"     | "·"        | false
   zero_width    | "\u{200b}" | "·"        | false
   wide_b        | "b\u{903}" | "b\u{903}" | true
+  signed_b      | "\u{600}b" | "b·"       | true
+  signed_space  | "\u{6dd} " | " ·"       | false
+  piled_e       | overfull_e | cut_e      | false
 }
 
 type Pieces = List<Piece> where it.size <= 16
