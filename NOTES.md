@@ -6,7 +6,6 @@
 - Do other alphabets have marked letters? The spec names only B, M and P, so Cyrillic М and Greek π aren't marked.
 - Are other forms of B, M and P marked? Only those with accents are, so the full-width Ｂ, the mathematical 𝐁 and the letters ƀ and ɓ aren't.
 - Can a spectator miss a gesture? Here the dummy sits on the performer's knee, so everyone sees every gesture, wherever they were looking.
-- Should a character that can't be drawn whole get a stand-in? The terminal library leaves out a sign that's joined to the front of a digit or a letter, such as Arabic U+0600 and U+06DD, and some accents of a letter that has 16 or more. The rest of it is drawn, and it takes its beat.
 
 ## Rules that must always hold
 1. **Fair slips.** I get a slip exactly when I speak a marked letter while someone is watching me, and its witnesses are exactly the people who were watching.
@@ -16,6 +15,7 @@
 5. **The right letters.** Every B, M and P is marked, in either case, and nothing else is.
 6. **A full account.** Afterward I'm shown the whole script, with every slip and its witnesses.
 7. **Time to see it.** A key that I press to pause or to walk off never closes my review before it has been up for a second.
+8. **Nothing vanishes.** Nothing in my script is left off the screen without a mark in its place.
 
 ## Other rules
 - Every character takes one beat, including a space, a punctuation mark or a line break. A letter with its accents is one character, and an accented B, M or P is marked.
@@ -32,4 +32,6 @@
 - The review has the whole account on a screen of 22 by 8 or more. On a short one its summary is cut, so that three rows are left for the script.
 - The verdict is an ovation for no slips, warm for up to a fifth of the marked letters, polite for up to half, and silence beyond that.
 - A tab is drawn as →, and a control or zero-width character as ·. A line break scrolls past as ↵.
+- A character that's shown with a · for what can't be drawn (README.md has the limit) still takes one beat, and is marked by what I wrote. Its slip's pointer runs to the character, and not to the ·.
+- A character that's wider than the review's whole panel is shown there as ….
 - A file's byte-order mark isn't part of its script. A file that's blank, unreadable or not UTF-8 is refused with exit code 1, before the game starts.

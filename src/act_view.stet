@@ -81,7 +81,7 @@ fn commentary(act: Act) -> Run {
 
   if act.performance.slips.last() is some(slip) and beat <= slip.at + lead_out {
     names = slip.witnesses.map(who => who.title).join(", ")
-    letter = act.performance.script.glyph(slip.at)
+    letter = look.visible(act.performance.script.glyph(slip.at))
     return Run { text: "{names} saw that “{letter}”!", style: look.caught }
   }
 
