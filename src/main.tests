@@ -70,6 +70,50 @@ test "a file's text is loaded as it stands, but for one byte-order mark" (
   expect script.text == text and script.title == "mine.txt"
 }
 
+// Runs the game on these files, and reads their titles off the menu.
+fn menu_titles(paths: [Str]) -> List<Text> {
+  (Terminal.columns, Terminal.rows) = (60, 28)
+  for path in paths {
+    Fs.files[path.split('/').filter(name => name is not "" | ".").join("/")] = copy "Bump".bytes
+    Env.arguments.push(path)
+  }
+
+  Stdin.after(1s, "q")
+  expect main() == 0
+  var pane = tui.Pane.new(Terminal.columns, Terminal.rows, 0)
+  for call in Stdout.write_unbuffered.calls { _ = pane.push(call.args.data) }
+  pane.frame(0).text().lines().filter_map(line => {
+    if line.words().list() is ["│", title, "3", "0:00", "│"] { copy title } else { none }
+  })
+}
+
+test "files that share a name are told apart by their folders" {
+  run_as_written()
+  expect menu_titles(["x/a/act.txt", "y/a/act.txt", "x/b/act.txt", "act.txt", "x/a/song.txt"])
+    == ["x/a/act.txt", "y/a/act.txt", "b/act.txt", "act.txt", "song.txt"]
+}
+
+test "a path that's given twice isn't another file" {
+  run_as_written()
+  expect menu_titles(["a/act.txt", "a/act.txt"]) == ["act.txt", "act.txt"]
+}
+
+test "the act and the review have the menu's title" {
+  run_as_written()
+  for path in ["x/a/act.txt", "x/b/act.txt"] {
+    Fs.files[path] = copy "Bump".bytes
+    Env.arguments.push(path)
+  }
+
+  Stdin.after(1s, "\x1b[B\r")
+  Stdin.after(10s, "q")
+  expect main() == 0
+  frames = Stdout.write_unbuffered.calls.map(call => copy call.args.data)
+  for screen in ["Slips: 0", "3 slips"] {
+    expect frames.any(frame => frame.contains(screen) and frame.contains("b/act.txt"))
+  }
+}
+
 test "the pace sets when a letter is spoken" {
   run_as_written()
   (pace, beat) = each(("slow", 125ms), ("steady", 90ms), ("brisk", 70ms))
