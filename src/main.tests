@@ -70,11 +70,16 @@ test "a file's text is loaded as it stands, but for one byte-order mark" (
   expect script.text == text and script.title == "mine.txt"
 }
 
+fn names_in(path: Str) -> List<Text> {
+  path.split('/').filter(name => name != "").map(name => copy name)
+}
+
 // Runs the game on these files, and reads their titles off the menu.
 fn menu_titles(paths: [Str]) -> List<Text> {
   (Terminal.columns, Terminal.rows) = (60, 28)
   for path in paths {
-    Fs.files[path.split('/').filter(name => name is not "" | ".").join("/")] = copy "Bump".bytes
+    root = if path.starts_with("/") { "/" } else { "" }
+    Fs.files[root + names_in(path).filter(name => name != ".").join("/")] = copy "Bump".bytes
     Env.arguments.push(path)
   }
 
@@ -96,6 +101,49 @@ test "files that share a name are told apart by their folders" {
 test "a path that's given twice isn't another file" {
   run_as_written()
   expect menu_titles(["a/act.txt", "a/act.txt"]) == ["act.txt", "act.txt"]
+}
+
+table Folder    | typed: Str {
+  a             | "a/"
+  b             | "b/"
+  ending_in_a   | "ba/"
+  doubled_slash | "a//"
+  here          | "./"
+}
+
+type Folders = List<Folder> where it.size <= 3
+data TypedPath { is_absolute: Bool, folders: Folders, is_song: Bool }
+type TypedPaths = List<TypedPath> where it.size <= 8
+
+fn TypedPath.text(self) -> Text {
+  root = if @is_absolute { "/" } else { "" }
+  "{root}{@folders.map(folder => folder.typed).join("")}{if @is_song { "song" } else { "act" }}"
+}
+
+test "no two files have one title, and no title has a folder that it doesn't need" (
+  typed: TypedPaths,
+) {
+  run_as_written()
+  paths = typed.map(path => path.text())
+  titles = menu_titles(paths.map(path => path[..]))
+  expect titles.size == paths.size
+  for at, path in paths {
+    for other, title in titles { expect (title == titles[at]) == (paths[other] == path) }
+
+    // It's the end of what was typed, and is all of that if it doesn't tell the file from another.
+    title = titles[at]
+    names = names_in(title)
+    others = paths.filter(other => other != path).map(other => names_in(other))
+    if others.any(other => other.last_items(names.size) == names) {
+      expect title == path
+    } else {
+      expect "/{path}".ends_with("/{title}") and not title.starts_with("/")
+    }
+
+    if names.size > 1 {
+      expect others.any(other => other.last_items(names.size - 1) == names[1..])
+    }
+  }
 }
 
 test "the act and the review have the menu's title" {
