@@ -34,4 +34,7 @@
 - A tab is drawn as →, and a control or zero-width character as ·. A line break scrolls past as ↵.
 - A character that's shown with a · for what can't be drawn (README.md has the limit) still takes one beat, and is marked by what I wrote. Its slip's pointer runs to the character, and not to the ·.
 - A character that's wider than the review's whole panel is shown there as ….
+- A script is titled with its file's name, wherever it's named. Files that share a name each get the fewest of their folders, as typed and counting from the right, that tell it from the others, or all that was typed if no fewer do.
+- Paths are compared as typed. So the same path given twice isn't another file, but ./act.txt and act.txt are two. A doubled slash isn't a folder.
+- A title that's too long for its place ends in …, as it does beyond 24 columns during the act.
 - A file's byte-order mark isn't part of its script. A file that's blank, unreadable or not UTF-8 is refused with exit code 1, before the game starts.

@@ -13,6 +13,7 @@ import ./menu { Menu }
 import ./repertoire
 import ./script { Script }
 import ./stall
+import ./titles
 
 // A ventriloquist's game. Draw every eye to the dummy just before you say B, M or P.
 data Options {
@@ -27,7 +28,12 @@ const time_to_stop = 5s
 
 type LoadFailure { message: LogLine }
 
-fn load(file: cli.File) -> Script {
+fn load_all(files: [cli.File]) -> List<Script> {
+  names = titles.for_paths(files.map(file => copy file.text()))
+  List.filled_by(files.size, at => load(files[at], names[at]))
+}
+
+fn load(file: cli.File, title: Str) -> Script {
   contents = io.read_text(file.path()) catch e { fail LoadFailure { message: "{e}" } }
 
   // A byte-order mark belongs to the encoding, and not to the script.
@@ -36,8 +42,7 @@ fn load(file: cli.File) -> Script {
     fail LoadFailure { message: "{file}: there's nothing to say" }
   }
 
-  (before_slash, name) = file.text().cut_last('/')
-  Script(name else before_slash, text)
+  Script(title, text)
 }
 
 fn run_on_screen(edit app: App) -> ui.Ending {
@@ -57,7 +62,7 @@ fn run_on_screen(edit app: App) -> ui.Ending {
 
 fn main() -> u8 {
   options = cli.read<Options>("watch-the-dummy") catch e { return cli.report(e) }
-  var scripts = options.files.map(load) catch e {
+  var scripts = load_all(options.files) catch e {
     return io.report(1, "watch-the-dummy: {e.message}")
   }
 

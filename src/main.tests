@@ -66,7 +66,7 @@ test "a file's text is loaded as it stands, but for one byte-order mark" (
   text = " \r\n{before}\u{feff}Bump{after}\r\n\n"
   Fs.files["acts/mine.txt"] = concat([if has_mark { "\u{feff}" } else { "" }, text])
   Env.arguments = ["acts/mine.txt"]
-  script = load(cli.read<Options>("watch-the-dummy").files[0])
+  script = load_all(cli.read<Options>("watch-the-dummy").files)[0]
   expect script.text == text and script.title == "mine.txt"
 }
 
