@@ -44,6 +44,16 @@ test "it says so if there's no terminal" {
   expect main() == 1 and Log.lines.any(line => line.contains("can't use the terminal"))
 }
 
+test "a piped script is refused, with the reason" {
+  run_as_written()
+  Terminal.has_piped_input = true
+  Fs.files["/dev/stdin"] = copy "a big map".bytes
+  Env.arguments = ["/dev/stdin"]
+  Stdin.after(1s, "q")
+  expect main() == 1 and Stdout.out.is_empty()
+  expect Log.lines.any(line => line.contains("standard input") and line.contains("file"))
+}
+
 fn name_a_file(contents: [u8]) {
   Fs.files["mine.txt"] = copy contents
   Env.arguments.push("mine.txt")
