@@ -66,6 +66,12 @@ fn main() -> u8 {
     return io.report(1, "watch-the-dummy: {e.message}")
   }
 
+  // If there's no terminal to draw on either, `run_on_screen` says that instead.
+  if Terminal.is_terminal(:output) and not Terminal.is_terminal(:input) {
+    reason: LogLine = "the game reads its keys from standard input, so that has to be the terminal"
+    return io.report(1, "watch-the-dummy: {reason}, and the script has to come from a file")
+  }
+
   scripts.append(repertoire.scripts())
   var app = App(Menu(scripts, options.pace))
   ending = run_on_screen(edit app) catch e {
