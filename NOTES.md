@@ -1,11 +1,7 @@
 # Notes
 
 ## Open questions
-- Should the script wait for a screen that lags? It waits once the terminal stops taking output, but the system first buffers some, about 30 characters' worth on Linux, and a remote connection may buffer much more. Those are spoken unseen, and can slip. The alternative is to have the terminal confirm each frame, which would slow the game on a distant connection.
-- Do silent letters count, as in "lamb" and "phone"? The spec speaks of letters and not of sounds, so they do.
-- Do other alphabets have marked letters? The spec names only B, M and P, so Cyrillic М and Greek π aren't marked.
-- Are other forms of B, M and P marked? Only those with accents are, so the full-width Ｂ, the mathematical 𝐁 and the letters ƀ and ɓ aren't.
-- Can a spectator miss a gesture? Here the dummy sits on the performer's knee, so everyone sees every gesture, wherever they were looking.
+None.
 
 ## Rules that must always hold
 1. **Fair slips.** I get a slip exactly when I speak a marked letter while someone is watching me, and its witnesses are exactly the people who were watching.
@@ -18,16 +14,20 @@
 8. **Nothing vanishes.** Nothing in my script is left off the screen without a mark in its place.
 
 ## Other rules
-- Every character takes one beat, including a space, a punctuation mark or a line break. A letter with its accents is one character, and an accented B, M or P is marked.
+- Every character takes one beat, including a space, a punctuation mark or a line break. A letter with its accents is one character.
+- Silent letters count, as in "lamb" and "phone".
+- Other alphabets have no marked letters, so Cyrillic М and Greek π aren't marked. Of the other forms of B, M and P, only those with accents are, and not Ｂ, 𝐁, ƀ or ɓ.
+- Everyone sees every gesture, wherever they were looking.
 - A beat lasts 125 ms at the slow pace, 90 ms at steady and 70 ms at brisk. The audience keeps time in beats, so the pace changes only how quick the player has to be.
 - The letter under the ▼ has been spoken, so a gesture made then is too late for it.
 - There are 30 silent beats before the script and 12 after it. Gestures work in them, and holds and boredom fade as usual.
 - A gesture takes 4 beats, during which its own key is ignored and its gauge is empty. The other two still work.
 - A pause stops everything, and gestures are ignored in it. Esc and Q pause too.
 - While the terminal takes no output, the script waits, and keys still work. Missed beats are never made up for.
+- The script doesn't wait for output that's only buffered, and the terminal isn't asked to confirm frames. So about 30 characters on Linux, and perhaps many more on a remote connection, can be spoken unseen and slip.
 - Walking off before the last character earns no verdict. The review shows the slips so far, and dims what wasn't said. Leaving in the silence after it only skips the wait.
 - Q and Esc do nothing in a review's first second. They aren't saved for later, and don't start the second again. R, Enter, scrolling and Ctrl-C work at once, and the review never asks before it closes.
-- That second begins when the terminal has taken the review's first frame, so a long script or a frozen screen doesn't use it up.
+- That second begins when the terminal has taken the review's first frame, so a long script or a frozen screen doesn't use it up. A frame that's only buffered counts as taken.
 - A short screen gives up the stage, and below 14 rows the seats. Below 58 columns the names on the stage may be cut off.
 - The review has the whole account on a screen of 22 by 8 or more. On a short one its summary is cut, so that three rows are left for the script.
 - The verdict is an ovation for no slips, warm for up to a fifth of the marked letters, polite for up to half, and silence beyond that.
