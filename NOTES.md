@@ -23,7 +23,7 @@ None.
 - There are 30 silent beats before the script and 12 after it. Gestures work in them, and holds and boredom fade as usual.
 - A gesture takes 4 beats, during which its own key is ignored and its gauge is empty. The other two still work.
 - A pause stops everything, and gestures are ignored in it. Esc and Q pause too.
-- While the terminal takes no output, the script waits, and keys still work. Missed beats are never made up for.
+- While the terminal takes no output, the script waits. Keys aren't lost, but may not be answered until it takes output again. Missed beats are never made up for.
 - The script doesn't wait for output that's only buffered, and the terminal isn't asked to confirm frames. So about 30 characters on Linux, and perhaps many more on a remote connection, can be spoken unseen and slip.
 - Walking off before the last character earns no verdict. The review shows the slips so far, and dims what wasn't said. Leaving in the silence after it only skips the wait.
 - Q and Esc do nothing in a review's first second. They aren't saved for later, and don't start the second again. R, Enter, scrolling and Ctrl-C work at once, and the review never asks before it closes.
