@@ -7,11 +7,14 @@ None.
 1. **Fair slips.** I get a slip exactly when I speak a marked letter while someone is watching me, and its witnesses are exactly the people who were watching.
 2. **No luck.** Where a spectator looks follows only from the gestures that they have seen, and how recently.
 3. **Gestures help, but wear thin.** A gesture never turns anyone's eyes onto me. A fresh one draws everyone, and one that I repeat too soon holds them for less time.
-4. **My script, all of it.** Every character is spoken once, in order and as written, whatever I press.
+4. **My script, all of it.** Every character is spoken once, in order and as written, whatever I press. In a practice, that's every character of the passage.
 5. **The right letters.** Every B, M and P is marked, in either case, and nothing else is.
-6. **A full account.** Afterward I'm shown the whole script, with every slip and its witnesses.
+6. **A full account.** Afterward I'm shown the whole script, with every slip and its witnesses. After a practice, it's the whole passage.
 7. **Time to see it.** A key that I press to pause or to walk off never closes my review before it has been up for a second.
 8. **Nothing vanishes.** Nothing in my script is left off the screen without a mark in its place.
+9. **A faithful practice.** If I make the same gestures on the same beats, a practice has exactly the slips and witnesses that my performance had there.
+10. **Practice leaves no trace.** No practice changes my performance's review, or the next practice.
+11. **True reasons.** Had I put right just what a reason names, that letter wouldn't have slipped.
 
 ## Other rules
 - Every character takes one beat, including a space, a punctuation mark or a line break. A letter with its accents is one character.
@@ -26,10 +29,22 @@ None.
 - While the terminal takes no output, the script waits. Keys aren't lost, but may not be answered until it takes output again. Missed beats are never made up for.
 - The script doesn't wait for output that's only buffered, and the terminal isn't asked to confirm frames. So about 30 characters on Linux, and perhaps many more on a remote connection, can be spoken unseen and slip.
 - Walking off before the last character earns no verdict. The review shows the slips so far, and dims what wasn't said. Leaving in the silence after it only skips the wait.
-- Q and Esc do nothing in a review's first second. They aren't saved for later, and don't start the second again. R, Enter, scrolling and Ctrl-C work at once, and the review never asks before it closes.
+- Q and Esc do nothing in the first second of either review, also when I return to one from a practice. They aren't saved for later, and don't start the second again. The other keys work at once, and the review never asks before it closes.
 - That second begins when the terminal has taken the review's first frame, so a long script or a frozen screen doesn't use it up. A frame that's only buffered counts as taken.
 - A short screen gives up the stage, and below 14 rows the seats. Below 58 columns the names on the stage may be cut off.
 - The review has the whole account on a screen of 22 by 8 or more. On a short one its summary is cut, so that three rows are left for the script.
+- A row above a line of the review shows J, K or L over the character that was next to be spoken, or + for several. A line break's place is just after its line. Ignored keys aren't shown, nor are gestures in the silence around the script or the passage. A line without gestures gets no row.
+- A review opens with its first slip chosen. → and ← stop at the ends. Without slips they do nothing, and nor does P in a performance's review.
+- Choosing a slip scrolls the review only if it has to. If the slip's letter and its witnesses are too far apart for the panel, the letter is shown.
+- The reason is on the panel's bottom border, so that it takes no row from the script or the summary. It's the first of these that fits, and gestures in the silences count too:
+  1. Late: the first gesture in the 4 beats after the letter that would have hidden it, if made just before it. One made with the letter under the ▼ is 1 beat late. One whose key would have been ignored then doesn't count.
+  2. Stale: the last earlier gesture that would have hidden it, if nobody had been bored with that one showing.
+  3. Early: my last gesture before it, if made up to 8 beats later without passing a marked letter. The fewest beats are given.
+  4. Otherwise it needed a fresh gesture.
+- A reason is about gestures, in the order that I made them, even within a beat. An ignored key isn't a gesture, so it's never named, and stays ignored when a reason supposes that a gesture was moved.
+- A passage starts 30 beats before the chosen letter, perhaps in the opening silence, and ends with the 20th character after it, or with the script. The usual 12 silent beats follow. Nothing on either side of it is drawn.
+- A practice opens paused, at the performance's pace. Gestures from before the passage still hold and bore the audience, and their keys are still ignored for their 4 beats. A practice's reasons may name them, though its review doesn't show them.
+- A practice's review has no verdict. It counts the performance's slips within the passage, which are only those so far if I'd walked off.
 - The verdict is an ovation for no slips, warm for up to a fifth of the marked letters, polite for up to half, and silence beyond that.
 - A tab is drawn as →, and a control or zero-width character as ·. A line break scrolls past as ↵.
 - A character that's shown with a · for what can't be drawn (README.md has the limit) still takes one beat, and is marked by what I wrote. Its slip's pointer runs to the character, and not to the ·.
