@@ -19,6 +19,9 @@ pub type Audience {
   pub readonly cues: List<Cue> = [],
   minds: [Mind; Spectator.all.size],
 }
+  // The cues are in the order that they were seen.
+  claim every cue in @cues { cue.beat <= @beat }
+  claim is_in_order(@cues)
   // **No luck.** From now on, each gaze is just what the cues make it.
   claim every who: Spectator {
     every later: Int {
@@ -34,6 +37,12 @@ pub type Audience {
       }
     }
   }
+
+pub spec fn is_in_order(cues: [Cue]) -> Bool {
+  every second in 0..cues.size {
+    every first in 0..second { cues[first].beat <= cues[second].beat }
+  }
+}
 
 // Whether any of the cues is holding this spectator's eyes on the dummy at this beat.
 pub spec fn is_drawn(who: Spectator, cues: [Cue], beat: Int) -> Bool {
@@ -98,6 +107,20 @@ fn Mind.see(edit self, who: Spectator, gesture: Gesture, beat: Int) {
 
 fn Mind.boredom(self, gesture: Gesture, beat: Int) -> Boredom {
   max(@fresh_at[Int(gesture)] - beat, 0)
+}
+
+// The gestures that were made just before the beats in start..end.
+pub fn Audience.cues_in(self, start: Int, end: Int) -> [Cue] {
+  require start <= end
+
+  claim every cue in result { start <= cue.beat < end and @cues.has(cue) }
+  claim every cue in @cues {
+    if start <= cue.beat < end { result.has(cue) }
+  }
+
+  @cues[
+    @cues.partition_point(cue => cue.beat < start)..@cues.partition_point(cue => cue.beat < end)
+  ]
 }
 
 pub fn Audience.boredom(self, who: Spectator, gesture: Gesture) -> Boredom {

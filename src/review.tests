@@ -31,8 +31,11 @@ fn shade(style: Style) -> Shade {
   if style == Style { dim: true } { :unsaid } else { :other }
 }
 
-// A character of the script, and the names at the end of the pointer that starts under it.
-data Entry { text: Text, shade: Shade, names: Text }
+// A character of the script, the names at the end of the pointer that starts under it, and the key
+// that stands over it. A key that stands over no character is an entry with no text.
+data Entry { text: Text, shade: Shade, names: Text, key: Text = " " }
+
+fn is_gestures(row: [Cell]) -> Bool { row.any(cell => cell.text is "J" | "K" | "L" | "+") }
 
 fn is_pointer(row: [Cell]) -> Bool { row.any(cell => cell.text == "└") }
 
@@ -40,11 +43,19 @@ fn is_pointer(row: [Cell]) -> Bool { row.any(cell => cell.text == "└") }
 fn read_entries(rows: [List<Cell>]) -> List<Entry> {
   var entries = List<Entry>()
   for at, row in rows {
-    if is_pointer(row) { continue }
+    if is_pointer(row) or is_gestures(row) { continue }
     for column, cell in row {
-      if cell.text is "" | " " { continue }
+      key = if at > 0 and is_gestures(rows[at - 1]) { rows[at - 1][column].text } else { " " }
+      if cell.text is "" | " " {
+        if key != " " {
+          entries.push(Entry { text: "", shade: :plain, names: "", key })
+        }
+
+        continue
+      }
+
       names = follow_pointer(rows[at + 1..], column)
-      entries.push(Entry { text: cell.text, shade: shade(cell.style), names })
+      entries.push(Entry { text: cell.text, shade: shade(cell.style), names, key })
     }
   }
 
@@ -63,6 +74,12 @@ fn follow_pointer(rows: [List<Cell>], column: Size) -> Text {
 fn expected_entries(steps: [Step], performance: Performance, uses_initials: Bool) -> List<Entry> {
   var entries = List<Entry>()
   for at, step in steps {
+    cue = performance.audience.cues.first_where(cue => cue.beat == at)
+    key = if cue is some(made) { "{controls.key_for(made.gesture)}" } else { " " }
+    if key != " " and (step.piece.shown == "↵" or step.piece.shown.starts_with(" ")) {
+      entries.push(Entry { text: "", shade: :plain, names: "", key })
+    }
+
     if step.piece.shown == "↵" { continue }
     slip = performance.slips.first_where(slip => slip.at == at)
     witnesses = if slip is some(found) { copy found.witnesses } else { [] }
@@ -77,10 +94,11 @@ fn expected_entries(steps: [Step], performance: Performance, uses_initials: Bool
       :plain
     }
 
-    // The pointer starts under the letter, and not under a · that follows it.
+    // The pointer and the key are in line with the letter, and not with a · that follows it.
     for index, text in unicode.graphemes(step.piece.shown).list() {
       if text == " " { continue }
-      entries.push(Entry { text, shade: expected, names: if index == 0 { names } else { "" } })
+      entry = Entry { text, shade: expected, names: "" }
+      entries.push(if index == 0 { Entry { ..entry, names, key } } else { entry })
     }
   }
 
@@ -93,7 +111,7 @@ type Columns = Size where 22 <= it <= 160
 // This is tall enough to show the whole page, even with a row for each glyph and each slip.
 fn tall_screen(columns: Size, steps: [Step]) -> (Int, Int) { (columns, 2 * steps.size + 50) }
 
-test "each character is shown as it went, and each pointer leads to its own witnesses" (
+test "each character is shown as it went, under its gesture and over a pointer to its witnesses" (
   phrases: Phrases,
   unsaid: u8?,
   earlier_columns: Columns,
@@ -120,7 +138,7 @@ test "after walking off, a slip is red, a hidden letter is green and the rest is
   expect read_entries(page(review.draw(edit session))) == [
     Entry { text: "a", shade: :plain, names: "" },
     Entry { text: "b", shade: :slipped, names: "Ada Bert Cleo Dot Enzo Finn" },
-    Entry { text: "P", shade: :hidden, names: "" },
+    Entry { text: "P", shade: :hidden, names: "", key: "L" },
     Entry { text: "b", shade: :slipped, names: "Finn" },
     Entry { text: "a", shade: :unsaid, names: "" },
     Entry { text: "b", shade: :unsaid, names: "" },

@@ -1,5 +1,5 @@
 // Generated scripts and gestures, for the tests that read a screen.
-import ./performance { Performance }
+import ./performance { Performance, lead_out }
 import ./script { Script }
 import ./spectator { Gesture }
 
@@ -63,5 +63,26 @@ pub fn perform(steps: [Step], spoken: Size) -> Performance {
     performance.speak()
   }
 
+  performance
+}
+
+// A key, and the beat that's next when it's pressed.
+pub type Press = (Int, Gesture)
+
+// Plays on until this beat is next, and presses the keys on the way.
+pub fn play_until(edit performance: Performance, presses: [Press], end: Int) {
+  while performance.beat() < end {
+    for (beat, gesture) in presses {
+      if beat == performance.beat() { performance.make(gesture) }
+    }
+
+    performance.speak()
+  }
+}
+
+// Performs all of the text, and the silence after it.
+pub fn perform_text(text: Str, presses: [Press]) -> Performance {
+  var performance = Performance(Frozen.of(Script("Test", text)))
+  play_until(edit performance, presses, performance.script.length() + lead_out)
   performance
 }

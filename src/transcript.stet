@@ -1,6 +1,7 @@
-// The script as it's shown afterward: wrapped into lines, with a pointer from each slip to its
-// witnesses.
+// The script as it's shown afterward: wrapped into lines, with the player's gestures above each
+// and a pointer from each slip to its witnesses.
 //
+//      K
 //     Bad lamp
 //     │     │└─── Ada           Dot
 //     │     └──── Ada
@@ -8,6 +9,7 @@
 import unicode
 import extra/tui { Run, Style }
 import ./audience { is_drawn }
+import ./controls
 import ./look
 import ./performance { Performance, Slip }
 import ./script { Script, covers }
@@ -79,8 +81,8 @@ fn line_end(script: Script, start: Size, columns: Size) -> Size {
   script.length()
 }
 
-// The rows for the line start..end: its text, and then one for each of its slips. The last slip
-// comes first, so that no pointers cross.
+// The rows for the line start..end: its gestures if it has any, its text, and then one for each of
+// its slips. The last slip comes first, so that no pointers cross.
 pub fn rows(performance: Performance, start: Size, end: Size, layout: Layout) -> List<List<Run>> {
   var text = List<Run>(), notes = List<List<Run>>()
 
@@ -99,7 +101,25 @@ pub fn rows(performance: Performance, start: Size, end: Size, layout: Layout) ->
   }
 
   notes.push(text)
+  if gesture_row(performance, start, end) is some(row) { notes.push(row) }
   notes.reversed()
+}
+
+// Each gesture's key stands over the glyph that was next to be spoken.
+fn gesture_row(performance: Performance, start: Size, end: Size) -> List<Run>? {
+  last = try performance.audience.cues_in(start, end).last()
+  var keys = ""
+  for at in start..=last.beat {
+    key = match performance.audience.cues_in(at, at + 1) {
+      [] => ' '
+      [cue] => controls.key_for(cue.gesture)
+      else => '+'
+    }
+
+    keys.add("{key}".pad_end(look.width(performance.script.glyph(at))))
+  }
+
+  [Run { text: keys, style: look.key }]
 }
 
 fn note(passing: Str, slip: Slip, layout: Layout) -> List<Run> {

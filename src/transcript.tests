@@ -1,3 +1,5 @@
+import ./samples { Press }
+
 // Performs the text after one eyebrow lift, which wears off between its 8th and its 13th glyph.
 fn perform(text: Str) -> Performance {
   var performance = Performance(Frozen.of(Script("", text)))
@@ -21,12 +23,14 @@ fn page(performance: Performance, layout: Layout) -> List<List<Text>> {
 }
 
 fn wrapped(text: Str, text_columns: Size) -> List<Text> {
-  page(perform(text), Layout { text_columns, uses_initials: true }).map(line => line[0])
+  layout = Layout { text_columns, uses_initials: true }
+  page(samples.perform_text(text, []), layout).map(line => line[0])
 }
 
 test "each slip points to its own witnesses, and a hidden letter has none" {
   expect page(perform("By a lamp, a map"), Layout { text_columns: 16, uses_initials: false }) == [
     [
+      "L",
       "By a lamp, a map",
       "       ││    │ └── Ada Bert Cleo Dot Enzo Finn",
       "       ││    └──── Ada Bert Cleo Dot Enzo Finn",
@@ -38,7 +42,7 @@ test "each slip points to its own witnesses, and a hidden letter has none" {
 
 test "a narrow screen has initials, and pointers allow for wide glyphs" {
   expect page(perform("人形人形人形人形p"), Layout(32))
-    == [["人形人形人形人形p", "                └─────────── E F"]]
+    == [["L ", "人形人形人形人形p", "                └─────────── E F"]]
 }
 
 test "lines break at line breaks, between words, and inside a word that's too long" {
@@ -49,6 +53,25 @@ test "lines break at line breaks, between words, and inside a word that's too lo
 
 test "every kind of line break ends a line" {
   expect wrapped("one{each("\n", "\r", "\r\n", "\u{2028}", "\u{2029}")}two", 20) == ["one", "two"]
+}
+
+fn lines_with(text: Str, presses: [Press]) -> List<List<Text>> {
+  page(samples.perform_text(text, presses), Layout { text_columns: 8, uses_initials: true })
+}
+
+test "a gesture stands over the character that was next, and several on one show as +" {
+  presses: List<Press> = [(0, :kick), (2, :head_turn), (2, :eyebrow_lift), (4, :kick)]
+  expect lines_with("a人c人e", presses) == [["K  +  K", "a人c人e"]]
+}
+
+test "a line break's place is just after its line, even one that's full or blank" {
+  expect lines_with("one line\r\n\nthen", [(8, :kick), (9, :head_turn)])
+    == [["        K", "one line"], ["J", ""], ["then"]]
+}
+
+test "ignored keys aren't shown, nor are gestures in the silences" {
+  expect lines_with("the cat", [(1, :kick), (1, :kick), (4, :kick)]) == [[" K", "the cat"]]
+  expect lines_with("the cat", [(-1, :kick), (0, :kick), (7, :head_turn)]) == [["the cat"]]
 }
 
 table Piece  | text: Str {
@@ -68,7 +91,8 @@ test "the page has all of the text and every slip, and fits" (
 ) {
   text = pieces.map(piece => piece.text).join("")
   performance = perform(text)
-  lines = page(performance, Layout(columns))
+  var lines = page(performance, Layout(columns))
+  if not lines.is_empty() { expect lines[0].remove(0).trim_end() == "L" }
   expect lines.map(line => line[0]).join("") == text.replace("\n", "")
   expect lines.sum(line => line.size - 1) == performance.slips.size
   expect lines.all(line => line.all(row => tui.display_width(row) <= columns))
