@@ -76,6 +76,12 @@ pub fn Audience.new(first_beat: Int) -> Audience {
 
 pub fn Audience.pass_beat(edit self) { @beat += 1 }
 
+pub fn Audience.wait_until(edit self, beat: Int) {
+  require beat >= @beat
+
+  @beat = beat
+}
+
 pub fn Audience.see(edit self, gesture: Gesture) {
   claim @beat == old @beat and @cues == old @cues + [Cue { beat: @beat, gesture }]
 
@@ -107,6 +113,11 @@ fn Mind.see(edit self, who: Spectator, gesture: Gesture, beat: Int) {
 
 fn Mind.boredom(self, gesture: Gesture, beat: Int) -> Boredom {
   max(@fresh_at[Int(gesture)] - beat, 0)
+}
+
+// The gestures that were made before this beat was next.
+pub fn Audience.cues_before(self, beat: Int) -> [Cue] {
+  @cues[..@cues.partition_point(cue => cue.beat < beat)]
 }
 
 // The gestures that were made just before the beats in start..end.

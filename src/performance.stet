@@ -105,8 +105,29 @@ pub fn Performance.is_making(self, gesture: Gesture) -> Bool {
     any cue in @audience.cues { cue.gesture == gesture and @beat() < cue.beat + 4 }
   }
 
-  latest = @audience.cues.last_where(cue => cue.gesture == gesture) else return false
-  @beat() < latest.beat + gesture_beats
+  is_under_way(@audience.cues, gesture, @beat())
+}
+
+// Whether the dummy is still making the gesture at this beat, after these cues.
+pub fn is_under_way(cues: [Cue], gesture: Gesture, beat: Int) -> Bool {
+  latest = cues.last_where(cue => cue.gesture == gesture) else return false
+  beat < latest.beat + gesture_beats
+}
+
+// The audience when this beat is next, if it has seen just these gestures.
+pub fn audience_after(cues: [Cue], beat: Int) -> Audience {
+  claim result.cues == cues and result.beat == beat
+
+  var audience = Audience(-lead_in)
+  for index, cue in cues {
+    invariant audience.cues == cues[..index]
+
+    audience.wait_until(cue.beat)
+    audience.see(cue.gesture)
+  }
+
+  audience.wait_until(beat)
+  audience
 }
 
 // The slips on the glyphs in start..end.

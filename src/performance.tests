@@ -1,3 +1,5 @@
+import ./model { plain_audience }
+
 // Performs the whole text, and makes each gesture just before its beat.
 fn perform(text: Str, plan: [(Int, Gesture)] = []) -> Performance {
   var performance = Performance(Frozen.of(Script("", text)))
@@ -34,28 +36,6 @@ test "after a gesture that's too early, only those who have looked back are witn
 test "a gesture can't be restarted until it's finished, but another can join it" {
   cues = perform("Hello", [(0, :kick), (0, :head_turn), (3, :kick), (4, :kick)]).audience.cues
   expect cues.map(cue => (cue.beat, cue.gesture)) == [(0, :kick), (0, :head_turn), (4, :kick)]
-}
-
-// A spectator as README.md describes one, who counts down a hold and each boredom, beat by beat.
-data PlainSpectator { spans: [Int; 3], wears: [Int; 3], boredom: [Int; 3] = [0; 3], hold: Int = 0 }
-
-const plain_audience = [
-  PlainSpectator { spans: [10, 16, 11], wears: [45, 127, 28] },
-  PlainSpectator { spans: [16, 18, 9], wears: [45, 127, 28] },
-  PlainSpectator { spans: [11, 17, 12], wears: [67, 85, 28] },
-  PlainSpectator { spans: [17, 19, 10], wears: [45, 85, 42] },
-  PlainSpectator { spans: [11, 21, 8], wears: [67, 85, 28] },
-  PlainSpectator { spans: [10, 20, 7], wears: [45, 85, 42] },
-]
-
-fn PlainSpectator.see(edit self, gesture: Int) {
-  @hold = max(@hold, @spans[gesture] * (140 - @boredom[gesture]) / 140)
-  @boredom[gesture] = min(@boredom[gesture] + @wears[gesture], 170)
-}
-
-fn PlainSpectator.pass_beat(edit self) {
-  @hold = max(@hold - 1, 0)
-  for edit boredom in @boredom { boredom = max(boredom - 1, 0) }
 }
 
 // Some letters, then a gesture, then some more letters and a marked one.

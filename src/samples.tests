@@ -1,5 +1,5 @@
 // Generated scripts and gestures, for the tests that read a screen.
-import ./performance { Performance, lead_out }
+import ./performance { Performance, lead_in, lead_out }
 import ./script { Script }
 import ./spectator { Gesture }
 
@@ -86,3 +86,26 @@ pub fn perform_text(text: Str, presses: [Press]) -> Performance {
   play_until(edit performance, presses, performance.script.length() + lead_out)
   performance
 }
+
+// The script that the ticket's cases call S. Its marked letters are 40, 60 and 61.
+pub const script_s: Text = "x".repeat(40) + "b" + "x".repeat(19) + "mp" + "x".repeat(10)
+
+// Presses that come in bursts and lulls, from the opening silence on, and often on one beat.
+type Gap = Int where 0 <= it <= 24
+pub data Tap { gap: Gap, is_quick: Bool, gesture: Gesture }
+pub type Taps = List<Tap> where it.size <= 16
+
+pub fn presses(taps: [Tap]) -> List<Press> {
+  var all = List<Press>(), beat = -lead_in
+  for tap in taps {
+    beat += if tap.is_quick { tap.gap % 5 } else { tap.gap }
+    all.push((beat, tap.gesture))
+  }
+
+  all
+}
+
+// A text of b's, each after so many a's.
+pub type Gaps = List<Gap> where it.size <= 10
+
+pub fn spaced_letters(gaps: [Gap]) -> Text { gaps.map(gap => "a".repeat(gap) + "b").join("") + "z" }
