@@ -21,36 +21,46 @@ const max_rows = 28
 pub fn App.show(edit self) {
   ui.with_size((columns, rows) => {
     margins: (Size, Size) = (max(columns - max_columns, 0) / 2, max(rows - max_rows, 0) / 2)
-    ui.column(padding: margins, () => @show_screen())
+    ui.column(padding: margins, () => @show_screen(columns))
   })
 }
 
-fn App.show_screen(edit self) {
+fn App.show_screen(edit self, columns: Size) {
   match edit @screen {
     :menu => {
       @menu.show()
       if ui.is_pressed(:enter, help: "go on stage") { @screen = :act(@menu.chosen_act()) }
       if is_quit_pressed() { ui.quit() }
-      footer("↑↓ script  ←→ pace")
+      footer("↑↓ script  ←→ pace  ")
     }
     :act(act) => if act_view.show(edit act) { @screen = :review(Review(act.performance)) }
     :review(review) => {
       review.show()
+      arrows = review_arrows(review, columns)
       is_too_soon = review.is_in_first_second()
       if controls.is_typed('R', help: "try again") { @screen = :act(@menu.chosen_act()) }
       if ui.is_pressed(:enter, help: "menu") { @screen = :menu }
       if ui.is_pressed(:escape) and not is_too_soon { @screen = :menu }
       if is_quit_pressed() and not is_too_soon { ui.quit() }
-      footer("↑↓ scroll")
+      footer(arrows)
     }
   }
 }
 
 fn is_quit_pressed() -> Bool { controls.is_typed('Q', help: "quit") }
 
-// `key_help` doesn't know what the widgets do with the arrows, so the caller says.
+// A narrower screen names the arrows and no more, so that the footer stays on one row.
+const min_columns_for_arrow_help = 63
+
+fn review_arrows(review: Review, columns: Size) -> Text {
+  if review.chosen_letter() is none { return "↑↓ scroll  " }
+  if columns >= min_columns_for_arrow_help { "↑↓ scroll  ←→ slip  " } else { "↑↓←→ " }
+}
+
+// `key_help` doesn't know what the widgets do with the arrows, so the caller says, and
+// ends with the gap.
 fn footer(arrows: Str) {
-  ui.row(gap: 2, () => {
+  ui.row(() => {
     ui.label(arrows, style: look.faint)
     ui.key_help()
   })

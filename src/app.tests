@@ -1,5 +1,6 @@
 import ./audience { Audience }
 import ./performance { lead_in, lead_out }
+import ./samples { Press, script_s }
 import ./script { Script }
 
 type Player { app: App, session: ui.Session }
@@ -271,4 +272,64 @@ test "no keys alter the script or move it along" (choices: List<u8>) {
 
     player.wait(choice % 3)
   }
+}
+
+const right_arrow = "\x1b[C"
+const left_arrow = "\x1b[D"
+
+// Plays on until the act ends or this beat is next, and presses the keys on the way.
+fn Player.perform(edit self, presses: [Press], end: Int? = none) {
+  while @app.screen is :act(act) and end != act.performance.beat() {
+    now = act.performance.beat()
+    for (beat, gesture) in presses {
+      if beat == now { @press("{controls.key_for(gesture)}") }
+    }
+
+    @wait(1)
+  }
+}
+
+fn after_performing(text: Str, presses: [Press]) -> Player {
+  var player = Player(text)
+  player.perform(presses)
+  player
+}
+
+test "the review shows a late gesture, and says how late it was" {
+  var player = after_performing("a big map", [(3, :head_turn), (4, :head_turn)])
+  player.session.resize(each((80, 24), (48, 8)))
+  expect player.sees("\n│    J      ") and player.sees("\n│ a big map")
+  expect player.sees("Slip 1 of 1: J came 1 beat late.")
+}
+
+test "the arrows choose a slip, and stop at the ends" {
+  var player = after_performing("a big map", [(-5, :eyebrow_lift)])
+  expect player.sees("╮\n│ a big map") and player.sees("←→ slip")
+  for (keys, reason) in [
+    ("", "Slip 1 of 3: L came 1 beat early."),
+    (left_arrow, "Slip 1 of 3: L came 1 beat early."),
+    (right_arrow, "Slip 2 of 3: L came 5 beats early."),
+    (right_arrow, "Slip 3 of 3: L came 7 beats early."),
+    (right_arrow, "Slip 3 of 3: L came 7 beats early."),
+    (left_arrow, "Slip 2 of 3: L came 5 beats early."),
+  ] {
+    player.press(keys)
+    expect player.sees(reason)
+  }
+}
+
+test "without slips there's no reason, and nothing to choose" {
+  var player = after_performing("a big map", [(2, :head_turn), (2, :eyebrow_lift)])
+  screen = player.screen()
+  expect screen.contains("\n│   +      ") and screen.contains("0 slips")
+  expect not screen.contains("Slip ") and not screen.contains("←→")
+  player.press(each(left_arrow, right_arrow, "p"))
+  expect player.screen() == screen
+}
+
+test "a stale kick is seen by those whom it bores" {
+  var player = after_performing(script_s, [(5, :kick), (35, :kick)])
+  expect player.sees("─ Ada Bert    ") and player.sees("Slip 1 of 3: K was stale.")
+  player.press(right_arrow)
+  expect player.sees("Slip 2 of 3: It needed a fresh gesture.")
 }

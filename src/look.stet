@@ -9,6 +9,7 @@ pub const safe = Style { color: :green, bold: true }
 pub const exposed = Style { color: :yellow, bold: true }
 pub const caught = Style { color: :red, bold: true }
 pub const key = Style { color: :cyan, bold: true }
+pub const chosen = Style { color: :cyan, bold: true, underline: true, reverse: true }
 
 pub fn lit(style: Style) -> Style { Style { ..style, reverse: true } }
 

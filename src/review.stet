@@ -1,8 +1,10 @@
-// The screen after a performance: a verdict, and the transcript.
+// The screen after a performance: a verdict, the transcript, and the reason for one chosen slip.
 import extra/term_ui as ui
+import extra/tui { Run }
 import ./audience { is_drawn }
 import ./look
 import ./performance { Performance }
+import ./reason { Reason }
 import ./script { covers }
 import ./spectator { Spectator }
 import ./stall
@@ -11,8 +13,20 @@ import ./transcript { Layout }
 // The script as it was last wrapped. A long one takes too long to wrap again for each frame.
 type Wrapping { layout: Layout, line_ends: Frozen<List<Size>> }
 
+// One of the performance's slips. Its reason is kept, since finding that replays every gesture.
+type Choice { index: Size, at: Size, reason: Reason }
+
+fn Choice.new(performance: Performance, index: Size) -> Choice {
+  at = performance.slips[index].at
+  Choice { index, at, reason: reason.for_slip(performance, at) }
+}
+
 pub type Review {
   pub readonly performance: Frozen<Performance>,
+  // There's none if there are no slips.
+  choice: Choice?,
+  // The line to scroll to, or beyond it if that wouldn't show the chosen slip.
+  pending_scroll: Size? = 0,
   wrapping: Wrapping? = none,
   // When it reached the screen, by `ui.elapsed`.
   shown_at: Duration? = none,
@@ -23,8 +37,12 @@ pub type Review {
   }
 
 pub fn Review.new(take performance: Performance) -> Review {
-  Review { performance: Frozen.of(performance) }
+  choice: Choice? = if performance.slips.is_empty() { none } else { Choice(performance, 0) }
+  Review { performance: Frozen.of(performance), choice }
 }
+
+// The glyph of the chosen slip.
+pub fn Review.chosen_letter(self) -> Size? { @choice?.at }
 
 // The panel's borders, and room in it for a line of the script with two of its slips.
 const min_panel_rows = 5
@@ -35,12 +53,21 @@ pub fn Review.show(edit self) {
     @shown_at = ui.elapsed()
   }
 
+  if ui.is_pressed(:left) { @move_choice(-1) }
+  if ui.is_pressed(:right) { @move_choice(1) }
+
   ui.with_size((_, rows) => {
     // On a short screen the summary is cut, so that it can't crowd out the script.
     height: ui.Length = :at_most(max(rows - min_panel_rows, 0))
     ui.column(height: height, padding: (2, 0), () => summary(@performance.value))
     @show_transcript()
   })
+}
+
+fn Review.move_choice(edit self, step: Int) {
+  from = @choice?.index else return
+  @choice = Choice(@performance.value, (from + step).clamp(0, @performance.slips.size - 1))
+  @pending_scroll = ui.visible_items("transcript").0
 }
 
 // Q and Esc also pause the act, so in a review's first second they're taken to be meant for that.
@@ -51,17 +78,54 @@ pub fn Review.is_in_first_second(self) -> Bool {
 
 fn Review.show_transcript(edit self) {
   title = copy @performance.script.title
-  ui.panel(title, padding: (1, 0), () => ui.with_size((columns, _) => {
+  ui.panel(title, padding: (1, 0), () => ui.with_size((columns, height) => {
     // The scrollbar takes a column, and has a blank one before it.
     layout = Layout(max(columns - 2, 0))
     ends = @line_ends(layout)
     ui.scroll_list("transcript", ends.value.size, line => {
-      start = if line == 0 { 0 } else { ends.value[line - 1] }
-      for row in transcript.rows(@performance.value, start, ends.value[line], layout) {
-        ui.styled_text(row, wraps: false)
-      }
+      for row in @rows(ends.value, line, layout) { ui.styled_text(row, wraps: false) }
     })
+
+    if @choice is some(choice) { show_reason(choice, @performance.slips.size, columns) }
+    if @pending_scroll is some(top) and ui.visible_items("transcript").1 > 0 {
+      @scroll_from(top, ends.value, layout, height)
+      @pending_scroll = none
+    }
   }))
+}
+
+// This lies over the panel's bottom border, since the smallest screen has no row to spare. If it's
+// wider than the panel's contents, it covers the corners too.
+fn show_reason(choice: Choice, slip_count: Size, columns: Size) {
+  line = "Slip {choice.index + 1} of {slip_count}: {choice.reason.sentence()}"
+  margin = if line.size + 2 <= columns { " " } else { "" }
+  ui.overlay(:below, () => ui.label("{margin}{line}{margin}", style: look.key))
+}
+
+fn Review.line_start(self, ends: [Size], line: Size) -> Size {
+  if line == 0 { 0 } else { ends[line - 1] }
+}
+
+fn Review.rows(self, ends: [Size], line: Size, layout: Layout) -> List<List<Run>> {
+  transcript.rows(@performance.value, @line_start(ends, line), ends[line], layout, @chosen_letter())
+}
+
+// Scrolls to the line `top` if the chosen slip is then in view, and otherwise to the slip's line.
+fn Review.scroll_from(self, top: Size, ends: [Size], layout: Layout, height: Size) {
+  at = @chosen_letter() else return ui.scroll_to("transcript", top)
+  line = ends.partition_point(end => end <= at)
+
+  // The slip runs from its letter down to its witnesses, past those of the line's later slips.
+  slip_rows = 1 + @performance.slips_in(at, ends[line]).size
+  gestures = @performance.audience.cues_in(@line_start(ends, line), ends[line])
+  var needed = slip_rows + if gestures.is_empty() { 0 } else { 1 }
+  for above in reverse top..line {
+    if needed > height { break }
+    needed += @rows(ends, above, layout).size
+  }
+
+  ui.scroll_to("transcript", if needed <= height { min(top, line) } else { line })
+  if slip_rows == height and not gestures.is_empty() { ui.scroll_by("transcript", 1) }
 }
 
 fn Review.line_ends(edit self, layout: Layout) -> Frozen<List<Size>> {

@@ -12,22 +12,28 @@ fn Review.draw(edit self, edit session: ui.Session) -> Frame {
   session.render((edit provider) => with ui.View = edit provider { @show() })
 }
 
+// On a narrow screen, the reason covers its corners.
+fn is_bottom_border(row: [Cell]) -> Bool {
+  cells.text(row).contains("╰") or cells.text(row).contains("Slip ")
+}
+
 // What's inside the panel, without its padding and its scrollbar.
 fn page(frame: Frame) -> List<List<Cell>> {
   rows = cells.of(frame)
   top = rows.find_where(row => row.any(cell => cell.text == "╭")) else return []
-  bottom = rows.find_where(row => row.any(cell => cell.text == "╰")) else return []
+  bottom = rows.find_where(row => is_bottom_border(row)) else return []
   left = rows[top].find_where(cell => cell.text == "╭") else return []
   right = rows[top].find_where(cell => cell.text == "╮") else return []
   rows[top + 1..bottom].map(row => copy row[left + 2..right - 2])
 }
 
-type Shade = plain | hidden | slipped | unsaid | other
+type Shade = plain | hidden | slipped | chosen | unsaid | other
 
 fn shade(style: Style) -> Shade {
   if style == Style {} { return :plain }
   if style == Style { color: :green, bold: true } { return :hidden }
   if style == Style { color: :red, bold: true, reverse: true } { return :slipped }
+  if style == Style { color: :cyan, bold: true, underline: true, reverse: true } { return :chosen }
   if style == Style { dim: true } { :unsaid } else { :other }
 }
 
@@ -87,7 +93,7 @@ fn expected_entries(steps: [Step], performance: Performance, uses_initials: Bool
     expected: Shade = if at >= performance.beat() {
       :unsaid
     } else if not witnesses.is_empty() {
-      :slipped
+      if at == performance.slips[0].at { :chosen } else { :slipped }
     } else if step.piece.is_marked {
       :hidden
     } else {
@@ -137,7 +143,7 @@ test "after walking off, a slip is red, a hidden letter is green and the rest is
   var review = Review(samples.perform(steps, steps.size - 2)), session = ui.Session.new((80, 24))
   expect read_entries(page(review.draw(edit session))) == [
     Entry { text: "a", shade: :plain, names: "" },
-    Entry { text: "b", shade: :slipped, names: "Ada Bert Cleo Dot Enzo Finn" },
+    Entry { text: "b", shade: :chosen, names: "Ada Bert Cleo Dot Enzo Finn" },
     Entry { text: "P", shade: :hidden, names: "", key: "L" },
     Entry { text: "b", shade: :slipped, names: "Finn" },
     Entry { text: "a", shade: :unsaid, names: "" },
@@ -187,11 +193,13 @@ fn play(steps: [Step]) -> Player {
   player
 }
 
-// Scrolls down a row at a time, and expects each screen to be the next window on the whole page.
+// Scrolls down from the top a row at a time, and expects each screen to be the next window on the
+// whole page.
 fn expect_whole_account(steps: [Step], size: (Int, Int)) {
   var player = play(steps)
   player.session.resize(size)
-  var window = page(player.press(""))
+  _ = player.press("")
+  var window = page(player.press("\x1b[H"))
   expect window.size >= 3
 
   performance = samples.perform(steps, steps.size)
@@ -229,4 +237,90 @@ test "a short screen keeps the verdict and the count" {
   player.session.resize((48, each(8..=14)))
   text = player.press("").text()
   expect text.contains("Silence.") and text.contains("24 slips in 30 marked letters.")
+}
+
+// Expects this slip's letter to be the only one that stands out, and to be in view. So are its
+// witnesses, unless the panel has no room for the rows in between.
+fn expect_chosen(frame: Frame, steps: [Step], performance: Performance, index: Size) {
+  slip = performance.slips[index]
+  rows = page(frame)
+  [row] = rows.filter(row => row.any(cell => shade(cell.style) == :chosen)) else panic("no choice")
+  expect cells.text(row.filter(cell => shade(cell.style) == :chosen)) == steps[slip.at].piece.shown
+
+  column = row.find_where(cell => shade(cell.style) == :chosen) else panic("it's in this row")
+  later_slips =
+    row[column..].count(cell => shade(cell.style) == :slipped and cell.text is not "" | "·")
+  if later_slips + 2 <= rows.size {
+    at = rows.find(row) else panic("it's on the page")
+    note = rows[at + 1 + later_slips][column..].filter(cell => cell.style.color == :cyan)
+    names = cells.text(note).replace("─", "").trim_prefix("└").words().map(name => name[..1])
+    expect note[0].text == "└" and names == slip.witnesses.map(who => who.title[..1])
+  }
+
+  if frame.columns >= 48 {
+    why = reason.for_slip(performance, slip.at).sentence()
+    expect frame.text().contains("Slip {index + 1} of {performance.slips.size}: {why}")
+  }
+}
+
+table Move   | keys: Str                        | step: Int {
+  next       | "\x1b[C"                         | 1
+  previous   | "\x1b[D"                         | -1
+  far_on     | "\x1b[C\x1b[C\x1b[C\x1b[C\x1b[C" | 5
+  from_top   | "\x1b[H\x1b[C"                   | 1
+  from_end   | "\x1b[F\x1b[D"                   | -1
+  from_below | "\x1b[B\x1b[B\x1b[C"             | 1
+}
+
+type Moves = List<Move> where it.size <= 20
+
+test "the chosen slip stands out and is in view, with its reason" (
+  phrases: Phrases,
+  moves: Moves,
+  columns: Columns,
+  rows: Rows,
+) {
+  steps = samples.steps(phrases)
+  performance = samples.perform(steps, steps.size)
+  if performance.slips.is_empty() { return }
+  var player = play(steps), index = 0
+  player.session.resize((columns, rows))
+  expect_chosen(player.press(""), steps, performance, index)
+  for move in moves {
+    index = (index + move.step).clamp(0, performance.slips.size - 1)
+    expect_chosen(player.press(move.keys), steps, performance, index)
+  }
+}
+
+test "each slip in turn comes into view on the smallest screens" {
+  steps = samples.steps([busy_phrase; 6])
+  performance = samples.perform(steps, steps.size)
+  var player = play(steps)
+  player.session.resize((each(22, 48, 80), each(8..=12)))
+  for index in 0..performance.slips.size {
+    expect_chosen(
+      player.press(if index == 0 { "" } else { Move.next.keys }),
+      steps,
+      performance,
+      index,
+    )
+  }
+}
+
+test "choosing a slip that's in view doesn't scroll" {
+  performance = samples.perform_text("one\nb\nb\n{"and on\n".repeat(30)}", [])
+  var review = Review(performance), session = ui.Session.new((80, 24))
+  for keys in ["", Move.next.keys, Move.previous.keys] {
+    session.send_keys(keys)
+    expect cells.text(page(review.draw(edit session))[0]).starts_with("one")
+  }
+}
+
+test "the longest reason is whole at 48 columns, up to the 99,999th slip" {
+  var review = Review(samples.perform_text("b".repeat(100_000), []))
+  review.choice = Choice(review.performance.value, 99_998)
+  var session = ui.Session.new((48, 8))
+  expect review.draw(edit session)
+    .text()
+    .contains("Slip 99999 of 100000: It needed a fresh gesture.")
 }

@@ -82,8 +82,15 @@ fn line_end(script: Script, start: Size, columns: Size) -> Size {
 }
 
 // The rows for the line start..end: its gestures if it has any, its text, and then one for each of
-// its slips. The last slip comes first, so that no pointers cross.
-pub fn rows(performance: Performance, start: Size, end: Size, layout: Layout) -> List<List<Run>> {
+// its slips. The last slip comes first, so that no pointers cross. The slip on the glyph `chosen`
+// stands out.
+pub fn rows(
+  performance: Performance,
+  start: Size,
+  end: Size,
+  layout: Layout,
+  chosen: Size? = none,
+) -> List<List<Run>> {
   var text = List<Run>(), notes = List<List<Run>>()
 
   // The pointers of earlier slips, on their way down to their own rows.
@@ -91,9 +98,9 @@ pub fn rows(performance: Performance, start: Size, end: Size, layout: Layout) ->
   for at in start..end {
     glyph = performance.script.glyph(at)
     if look.is_line_break(glyph) { continue }
-    text.push(Run { text: look.visible(glyph), style: glyph_style(performance, at) })
+    text.push(Run { text: look.visible(glyph), style: glyph_style(performance, at, chosen == at) })
     if performance.slips_in(at, at + 1) is [slip] {
-      notes.push(note(passing, slip, layout))
+      notes.push(note(passing, slip, layout, chosen == at))
       passing.add("│" + " ".repeat(look.width(glyph) - 1))
     } else {
       passing.add(" ".repeat(look.width(glyph)))
@@ -122,25 +129,36 @@ fn gesture_row(performance: Performance, start: Size, end: Size) -> List<Run>? {
   [Run { text: keys, style: look.key }]
 }
 
-fn note(passing: Str, slip: Slip, layout: Layout) -> List<Run> {
+fn note(passing: Str, slip: Slip, layout: Layout, is_chosen: Bool) -> List<Run> {
   names = layout.names(slip.witnesses)
 
   // The pointer runs on through the empty columns before the first name.
   blank = names.size - names.trim_start().size - 1
   pointer = unicode.pad_end("{passing}└", layout.text_columns + gutter + blank, '─')
-  [Run { text: pointer, style: Style { color: :red } }, Run { text: names[blank..] }]
+  red = Style { color: :red }
+  (own_style, names_style) = if is_chosen { (look.key, look.key) } else { (red, look.plain) }
+  [
+    Run { text: passing, style: red },
+    Run { text: pointer[passing.size..], style: own_style },
+    Run { text: names[blank..], style: names_style },
+  ]
 }
 
-fn glyph_style(performance: Performance, at: Size) -> Style {
+fn glyph_style(performance: Performance, at: Size, is_chosen: Bool) -> Style {
   // What wasn't said is dimmed, each slip is lit, and a marked letter that nobody saw is green.
   claim (result == look.faint) == (at >= performance.spoken())
-  claim (result == look.lit(look.caught)) == any slip in performance.slips { slip.at == at }
+  spec has_slipped = any slip in performance.slips { slip.at == at }
+  claim (result == look.lit(look.caught)) == (has_slipped and not is_chosen)
+  claim (result == look.chosen) == (has_slipped and is_chosen)
   claim (result == look.safe)
     == (at < performance.spoken()
       and performance.script.is_marked(at)
       and every who: Spectator { is_drawn(who, performance.audience.cues, at) })
 
   if at >= performance.spoken() { return look.faint }
-  if performance.is_slip(at) { return look.lit(look.caught) }
+  if performance.is_slip(at) {
+    return if is_chosen { look.chosen } else { look.lit(look.caught) }
+  }
+
   if performance.script.is_marked(at) { look.safe } else { look.plain }
 }
