@@ -64,7 +64,7 @@ fn heading(performance: Performance) {
   slips = performance.slips.size
   ui.row(gap: 2, padding: (1, 0), () => {
     ui.label(performance.script.title, style: look.strong, width: :at_most(24))
-    ui.progress_bar(performance.spoken(), performance.script.length(), style: look.faint)
+    ui.progress_bar(performance.spoken(), performance.passage.length(), style: look.faint)
     ui.label("Slips: {slips}", style: if slips == 0 { look.safe } else { look.caught })
   })
 }

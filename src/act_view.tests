@@ -1,6 +1,6 @@
 import extra/tui { Frame }
 import ./cells { Cell }
-import ./performance { lead_in }
+import ./passage { lead_in }
 import ./samples { Phrases, Piece }
 import ./script { Script }
 import ./spectator { Spectator }

@@ -1,5 +1,6 @@
 import ./audience { Audience }
-import ./performance { lead_in, lead_out }
+import ./passage { lead_in }
+import ./performance { lead_out }
 import ./samples { Press, script_s }
 import ./script { Script }
 

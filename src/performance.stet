@@ -1,12 +1,11 @@
-// One run through a script, in front of an audience. Glyph n is spoken on beat n.
+// One run through a script or a passage of it, in front of an audience. Glyph n is spoken on beat
+// n.
 import ./audience { Audience, Cue, is_drawn, is_rested }
+import ./passage { Passage, lead_in }
 import ./script { Script }
 import ./spectator { Gesture, Spectator }
 
-// Silent beats before the script, so that even its first letter can be covered.
-pub const lead_in = 30
-
-// Silent beats after it, so that a slip on its last letter can be seen.
+// Silent beats after the passage, so that a slip on its last letter can be seen.
 pub const lead_out = 12
 
 // How many beats the dummy takes to make a gesture.
@@ -17,13 +16,16 @@ pub data Slip { at: Size, witnesses: List<Spectator> }
 
 pub type Performance {
   pub readonly script: Frozen<Script>,
+  pub readonly passage: Passage,
   pub readonly audience: Audience,
   pub readonly slips: List<Slip> = [],
 }
+  claim @passage.end <= @script.length() and @passage.first_beat <= @audience.beat
   // **Fair slips.** Each slip is a marked letter that was spoken while someone was watching, and
   // its witnesses are exactly those who were.
   claim every slip in @slips {
     slip.at < @audience.beat
+      and @passage.has(slip.at)
       and @script.is_marked(slip.at)
       and not slip.witnesses.is_empty()
       and every who: Spectator {
@@ -33,7 +35,7 @@ pub type Performance {
   // No such letter is let off.
   claim every at in 0..@audience.beat {
     every who: Spectator {
-      if @script.is_marked(at) and not is_drawn(who, @audience.cues, at) {
+      if @passage.has(at) and @script.is_marked(at) and not is_drawn(who, @audience.cues, at) {
         any slip in @slips { slip.at == at }
       }
     }
@@ -41,39 +43,63 @@ pub type Performance {
   // Slips are in the script's order, so none is counted twice.
   claim every index in 1..@slips.size { @slips[index - 1].at < @slips[index].at }
   // There are never more slips than marked letters spoken.
-  claim @slips.size <= @script.marks[..@spoken()].count_of(true)
+  claim @slips.size <= @script.marks[..@passage.start() + @spoken()].count_of(true)
 
 pub fn Performance.new(take script: Frozen<Script>) -> Performance {
   claim result.script.text == (old script).text and result.spoken() == 0
   claim result.audience.cues.is_empty()
+  claim result.passage.start() == 0 and result.passage.end == result.script.length()
 
-  Performance { script, audience: Audience(-lead_in) }
+  passage = Passage.whole(script.value)
+  Performance { script, passage, audience: Audience(passage.first_beat) }
+}
+
+// A new run through the passage, for the audience as it was when that began.
+pub fn Performance.rewound(self, passage: Passage) -> Performance {
+  require passage.end <= @script.length()
+
+  claim result.script == @script and result.passage == passage
+  claim result.beat() == passage.first_beat and result.slips.is_empty()
+  claim result.audience.cues == @audience.cues_before(passage.first_beat)
+
+  audience = audience_after(@audience.cues_before(passage.first_beat), passage.first_beat)
+  Performance { script: @script, passage, audience }
 }
 
 // The beat that comes next, which is negative during the lead-in.
 pub fn Performance.beat(self) -> Int { @audience.beat }
 
-// How many glyphs have been spoken.
+// How many of the passage's glyphs have been spoken.
 pub fn Performance.spoken(self) -> Size {
-  claim every at in 0..@script.length() { (at < result) == (at < @beat()) }
-  claim result <= @script.length()
+  claim every at in @passage.start()..@passage.end {
+    (at < @passage.start() + result) == (at < @beat())
+  }
 
-  @beat().clamp(0, @script.length())
+  claim result <= @passage.length()
+
+  (@beat() - @passage.start()).clamp(0, @passage.length())
 }
 
-pub fn Performance.is_over(self) -> Bool {
-  claim if result { @spoken() == @script.length() }
+// What's said on this beat. There's only silence on either side of the passage.
+pub fn Performance.glyph(self, at: Int) -> Str {
+  if @passage.has(at) { @script.glyph(at) } else { " " }
+}
 
-  @beat() >= @script.length() + lead_out
+pub fn Performance.is_marked(self, at: Int) -> Bool { @passage.has(at) and @script.is_marked(at) }
+
+pub fn Performance.is_over(self) -> Bool {
+  claim if result { @spoken() == @passage.length() }
+
+  @beat() >= @passage.end + lead_out
 }
 
 // Plays the next beat.
 pub fn Performance.speak(edit self) {
-  claim @beat() == (old self).beat() + 1 and @script == old @script
+  claim @beat() == (old self).beat() + 1 and @script == old @script and @passage == old @passage
   claim @audience.cues == old @audience.cues
 
   at = @beat()
-  if @script.is_marked(at) {
+  if @is_marked(at) {
     witnesses = @audience.watchers()
     if not witnesses.is_empty() { @slips.push(Slip { at, witnesses }) }
   }
@@ -84,6 +110,7 @@ pub fn Performance.speak(edit self) {
 // Starts a gesture, unless the dummy is still making it. So a key that bounces bores nobody.
 pub fn Performance.make(edit self, gesture: Gesture) {
   claim @beat() == (old self).beat() and @script == old @script and @slips == old @slips
+  claim @passage == old @passage
   claim @audience.cues
     == if (old self).is_making(gesture) {
       old @audience.cues

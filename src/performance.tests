@@ -1,4 +1,5 @@
 import ./model { plain_audience }
+import ./samples { Gaps, Taps, script_s }
 
 // Performs the whole text, and makes each gesture just before its beat.
 fn perform(text: Str, plan: [(Int, Gesture)] = []) -> Performance {
@@ -64,4 +65,38 @@ test "slips and witnesses agree with a plain model" (phrases: List<Phrase>) {
   }
 
   expect perform(text, plan).slips == expected
+}
+
+test "a passage ends with the 20th glyph after its letter, and then 12 silent beats" {
+  var run = perform(script_s).rewound(Passage.around(Script("", script_s), 40)), heard = ""
+  expect run.beat() == 10 and run.spoken() == 0
+  while not run.is_over() {
+    heard.add(run.glyph(run.beat()))
+    run.speak()
+  }
+
+  expect heard == script_s[10..61] + " ".repeat(12)
+  expect run.spoken() == 51 and run.slip_positions() == [40, 60]
+}
+
+test "a gesture from before the passage still bores, and one from inside it is forgotten" {
+  (first, witnesses): (Int, List<Spectator>) = each((9, [:ada, :bert, :cleo]), (10, []))
+  run = samples.practice(perform(script_s, [(first, :kick), (31, :kick)]), 40, [(31, :kick)])
+  expect run.slips_in(40, 41).flat_map(slip => slip.witnesses) == witnesses
+}
+
+test "a gesture from just before the passage still holds, and its key is still ignored" {
+  performance = perform(script_s, [(9, :kick)])
+  var run = performance.rewound(Passage.around(performance.script.value, 40))
+  run.make(:kick)
+  expect run.audience.cues == performance.audience.cues and run.audience.shortest_hold() == 15
+}
+
+test "the same keys on the same beats give a passage the same slips" (gaps: Gaps, taps: Taps) {
+  presses = samples.presses(taps)
+  performance = perform(samples.spaced_letters(gaps), presses)
+  for slip in performance.slips {
+    expect samples.practice(performance, slip.at, presses).slips
+      == performance.slips.filter(other => slip.at - 30 <= other.at <= slip.at + 20)
+  }
 }

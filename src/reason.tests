@@ -102,8 +102,8 @@ fn reason_in_model(text: Str, made: [Press], at: Int) -> Text {
   "It needed a fresh gesture."
 }
 
-fn expect_model_agrees(text: Str, presses: [Press]) {
-  performance = samples.perform_text(text, presses)
+fn expect_model_agrees(performance: Performance) {
+  text = performance.script.text
   made = performance.audience.cues.map(cue => (cue.beat, cue.gesture))
   for slip in performance.slips {
     expect for_slip(performance, slip.at).sentence() == reason_in_model(text, made, slip.at)
@@ -111,7 +111,7 @@ fn expect_model_agrees(text: Str, presses: [Press]) {
 }
 
 test "each reason is the first that fits, in a plain model" (gaps: Gaps, taps: Taps) {
-  expect_model_agrees(samples.spaced_letters(gaps), samples.presses(taps))
+  expect_model_agrees(samples.perform_text(samples.spaced_letters(gaps), samples.presses(taps)))
 }
 
 test "the model agrees when the gestures crowd around a letter" {
@@ -119,7 +119,21 @@ test "the model agrees when the gestures crowd around a letter" {
   tiring: List<Press> = [-24, -20].flat_map(beat => [(beat, first), (beat, second)])
   for one in -12..=0 {
     for other in one..=5 {
-      expect_model_agrees("b", tiring + [(one, first), (other, second)])
+      expect_model_agrees(samples.perform_text("b", tiring + [(one, first), (other, second)]))
     }
   }
+}
+
+test "the model agrees on a practice's reasons" (gaps: Gaps, taps: Taps, new_taps: Taps) {
+  performance = samples.perform_text(samples.spaced_letters(gaps), samples.presses(taps))
+  for slip in performance.slips {
+    presses = samples.presses(new_taps).map(((beat, gesture)) => (slip.at + beat, gesture))
+    expect_model_agrees(samples.practice(performance, slip.at, presses))
+  }
+}
+
+test "a gesture from before the passage can be early, unless a marked letter there is in its way" {
+  (passed, why) = each(("a", "L came 2 beats early."), ("b", "It needed a fresh gesture."))
+  performance = samples.perform_text("a{passed}aaaaaab{"a".repeat(23)}b", [(0, :eyebrow_lift)])
+  expect for_slip(samples.practice(performance, 32, []), 8).sentence() == why
 }

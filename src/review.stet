@@ -31,9 +31,9 @@ pub type Review {
   // When it reached the screen, by `ui.elapsed`.
   shown_at: Duration? = none,
 }
-  // The wrapping that's kept has all of this script.
+  // The wrapping that's kept has all of this passage.
   claim if @wrapping is some(wrapping) {
-    covers(wrapping.line_ends.value, @performance.script.length())
+    covers(wrapping.line_ends.value, @performance.passage.start(), @performance.passage.end)
   }
 
 pub fn Review.new(take performance: Performance) -> Review {
@@ -103,7 +103,7 @@ fn show_reason(choice: Choice, slip_count: Size, columns: Size) {
 }
 
 fn Review.line_start(self, ends: [Size], line: Size) -> Size {
-  if line == 0 { 0 } else { ends[line - 1] }
+  if line == 0 { @performance.passage.start() } else { ends[line - 1] }
 }
 
 fn Review.rows(self, ends: [Size], line: Size, layout: Layout) -> List<List<Run>> {
@@ -129,10 +129,11 @@ fn Review.scroll_from(self, top: Size, ends: [Size], layout: Layout, height: Siz
 }
 
 fn Review.line_ends(edit self, layout: Layout) -> Frozen<List<Size>> {
-  claim covers(result.value, @performance.script.length())
+  claim covers(result.value, @performance.passage.start(), @performance.passage.end)
 
   if @wrapping is some(wrapping) and wrapping.layout == layout { return wrapping.line_ends }
-  line_ends = Frozen.of(transcript.line_ends(@performance.script.value, layout))
+  line_ends =
+    Frozen.of(transcript.line_ends(@performance.script.value, @performance.passage, layout))
   @wrapping = Wrapping { layout, line_ends }
   line_ends
 }

@@ -5,7 +5,7 @@ import ./app { App }
 import ./cells { Cell }
 import ./controls
 import ./menu { Menu }
-import ./performance { lead_in }
+import ./passage { lead_in }
 import ./samples { Phrases, Step }
 
 fn Review.draw(edit self, edit session: ui.Session) -> Frame {

@@ -1,5 +1,6 @@
 // Generated scripts and gestures, for the tests that read a screen.
-import ./performance { Performance, lead_in, lead_out }
+import ./passage { Passage, lead_in }
+import ./performance { Performance, lead_out }
 import ./script { Script }
 import ./spectator { Gesture }
 
@@ -109,3 +110,10 @@ pub fn presses(taps: [Tap]) -> List<Press> {
 pub type Gaps = List<Gap> where it.size <= 10
 
 pub fn spaced_letters(gaps: [Gap]) -> Text { gaps.map(gap => "a".repeat(gap) + "b").join("") + "z" }
+
+// Plays the passage around this letter again, to the end of its closing silence.
+pub fn practice(performance: Performance, letter: Size, presses: [Press]) -> Performance {
+  var run = performance.rewound(Passage.around(performance.script.value, letter))
+  play_until(edit run, presses, run.passage.end + lead_out)
+  run
+}

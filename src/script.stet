@@ -12,7 +12,7 @@ pub type Script {
   pub readonly marks: ProofOnly<List<Bool>>,
 }
   // The glyphs cover the text, with no gap and no overlap.
-  claim covers(@ends, @text.size)
+  claim covers(@ends, 0, @text.size)
   claim every end in @ends { @text.is_boundary(end) }
   // The count that the verdict goes by is that of the glyphs which are marked.
   claim @marks.size == @length() and @marked_count == @marks.count_of(true)
@@ -20,10 +20,10 @@ pub type Script {
     if @is_marked(at) returns is_marked { mark == is_marked }
   }
 
-// Whether pieces that end at these positions make up all of 0..size, and none is empty.
-pub spec fn covers(ends: [Size], size: Int) -> Bool {
-  (ends.last() else 0) == size
-    and (every end in ends { 0 < end <= size })
+// Whether pieces that end at these positions make up all of from..to, and none is empty.
+pub spec fn covers(ends: [Size], from: Size, to: Int) -> Bool {
+  (ends.last() else from) == to
+    and (every end in ends { from < end <= to })
     and every at in 1..ends.size { ends[at - 1] < ends[at] }
 }
 

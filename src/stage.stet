@@ -60,7 +60,7 @@ fn draw_performer(edit frame: Frame, left: Int, top: Int, performance: Performan
   beat = performance.beat()
   if performance.slips.last() is some(slip) and beat <= slip.at + wince_beats {
     put_lines(edit frame, left + 4, top + 2, ["> <", "━━━"], look.caught)
-  } else if performance.script.is_marked(beat - 1) {
+  } else if performance.is_marked(beat - 1) {
     frame.put(left + 4, top + 3, "━━━", look.exposed)
   }
 }
@@ -113,9 +113,7 @@ fn draw_dummy(edit frame: Frame, left: Int, top: Int, performance: Performance) 
 // The jaw flaps during words, and shuts between them.
 fn is_jaw_open(performance: Performance) -> Bool {
   at = performance.beat() - 1
-  0 <= at < performance.script.length()
-    and at % 4 < 2
-    and not performance.script.glyph(at).is_blank()
+  at % 4 < 2 and not performance.glyph(at).is_blank()
 }
 
 fn put_lines(edit frame: Frame, left: Int, top: Int, lines: [Str], style: Style) {

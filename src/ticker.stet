@@ -20,21 +20,17 @@ pub fn draw(edit frame: Frame, performance: Performance) {
   var at = performance.beat() - 1, column: Int = mouth
   while column > 0 {
     at -= 1
-    column -= look.width(glyph_at(performance, at))
+    column -= look.width(performance.glyph(at))
   }
 
   while column < frame.columns {
-    glyph = glyph_at(performance, at)
+    glyph = performance.glyph(at)
     status = status_at(performance, at)
     frame.put(column, 1, look.visible(glyph), glyph_style(performance, at, status))
     frame.put(column, 2, status.rail.repeat(look.width(glyph)), status.style)
     column += look.width(glyph)
     at += 1
   }
-}
-
-fn glyph_at(performance: Performance, at: Int) -> Str {
-  if 0 <= at < performance.script.length() { performance.script.glyph(at) } else { " " }
 }
 
 // The first three are for glyphs that have been spoken, and the rest for those still to come.
@@ -53,12 +49,13 @@ fn status_at(performance: Performance, at: Int) -> Status {
   spec is_ahead = at >= performance.beat()
   spec is_unseen = every who: Spectator { is_drawn(who, cues, at) }
   spec is_seen_by_all = every who: Spectator { not is_drawn(who, cues, at) }
+  spec is_marked = performance.passage.has(at) and performance.script.is_marked(at)
   claim match result {
     :covered => is_ahead and is_unseen
     :partly_covered => is_ahead and not is_unseen and not is_seen_by_all
     :uncovered => is_ahead and is_seen_by_all
-    :spoken => not is_ahead and not performance.script.is_marked(at)
-    :hidden => not is_ahead and performance.script.is_marked(at) and is_unseen
+    :spoken => not is_ahead and not is_marked
+    :hidden => not is_ahead and is_marked and is_unseen
     :slipped => any slip in performance.slips { slip.at == at }
   }
 
@@ -66,11 +63,11 @@ fn status_at(performance: Performance, at: Int) -> Status {
   if ahead >= performance.audience.longest_hold() { return :uncovered }
   if ahead >= performance.audience.shortest_hold() { return :partly_covered }
   if ahead >= 0 { return :covered }
-  if not performance.script.is_marked(at) { return :spoken }
+  if not performance.is_marked(at) { return :spoken }
   if performance.is_slip(at) { :slipped } else { :hidden }
 }
 
 fn glyph_style(performance: Performance, at: Int, status: Status) -> Style {
-  if performance.script.is_marked(at) { return look.lit(status.letter) }
+  if performance.is_marked(at) { return look.lit(status.letter) }
   if status is :spoken { look.faint } else { look.plain }
 }

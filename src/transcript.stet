@@ -11,6 +11,7 @@ import extra/tui { Run, Style }
 import ./audience { is_drawn }
 import ./controls
 import ./look
+import ./passage { Passage }
 import ./performance { Performance, Slip }
 import ./script { Script, covers }
 import ./spectator { Spectator }
@@ -41,18 +42,20 @@ fn Layout.names(self, witnesses: [Spectator]) -> Text {
 }
 
 // Returns the glyph at which each line ends, and the next one starts.
-pub fn line_ends(script: Script, layout: Layout) -> List<Size> {
-  // **A full account.** Every glyph is on exactly one line.
-  claim covers(result, script.length())
+pub fn line_ends(script: Script, passage: Passage, layout: Layout) -> List<Size> {
+  require passage.end <= script.length()
+
+  // **A full account.** Every glyph of the passage is on exactly one line.
+  claim covers(result, passage.start(), passage.end)
 
   // A line break isn't drawn, so it would be lost anywhere but at the end of a line.
-  claim every at in 0..script.length() {
+  claim every at in passage.start()..passage.end {
     if look.is_line_break(script.glyph(at)) { result.has(at + 1) }
   }
 
-  var ends = List<Size>(), end: Size = 0
-  while end < script.length() {
-    end = line_end(script, end, layout.text_columns)
+  var ends = List<Size>(), end = passage.start()
+  while end < passage.end {
+    end = line_end(script, end, passage.end, layout.text_columns)
     ends.push(end)
   }
 
@@ -60,14 +63,14 @@ pub fn line_ends(script: Script, layout: Layout) -> List<Size> {
 }
 
 // A line ends after a line break, or else after the last space that fits, or else where it's full.
-fn line_end(script: Script, start: Size, columns: Size) -> Size {
-  require start < script.length()
+fn line_end(script: Script, start: Size, limit: Size, columns: Size) -> Size {
+  require start < limit <= script.length()
 
-  claim start < result <= script.length()
+  claim start < result <= limit
   claim every at in start..result - 1 { not look.is_line_break(script.glyph(at)) }
 
   var used = 0, word_start = start
-  for at in start..script.length() {
+  for at in start..limit {
     glyph = script.glyph(at)
     if look.is_line_break(glyph) { return at + 1 }
     used += look.width(glyph)
@@ -78,7 +81,7 @@ fn line_end(script: Script, start: Size, columns: Size) -> Size {
     if glyph is " " | "\t" { word_start = at + 1 }
   }
 
-  script.length()
+  limit
 }
 
 // The rows for the line start..end: its gestures if it has any, its text, and then one for each of
@@ -145,17 +148,19 @@ fn note(passing: Str, slip: Slip, layout: Layout, is_chosen: Bool) -> List<Run> 
 }
 
 fn glyph_style(performance: Performance, at: Size, is_chosen: Bool) -> Style {
+  require performance.passage.has(at)
+
   // What wasn't said is dimmed, each slip is lit, and a marked letter that nobody saw is green.
-  claim (result == look.faint) == (at >= performance.spoken())
+  claim (result == look.faint) == (at >= performance.beat())
   spec has_slipped = any slip in performance.slips { slip.at == at }
   claim (result == look.lit(look.caught)) == (has_slipped and not is_chosen)
   claim (result == look.chosen) == (has_slipped and is_chosen)
   claim (result == look.safe)
-    == (at < performance.spoken()
+    == (at < performance.beat()
       and performance.script.is_marked(at)
       and every who: Spectator { is_drawn(who, performance.audience.cues, at) })
 
-  if at >= performance.spoken() { return look.faint }
+  if at >= performance.beat() { return look.faint }
   if performance.is_slip(at) {
     return if is_chosen { look.chosen } else { look.lit(look.caught) }
   }

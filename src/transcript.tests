@@ -14,7 +14,7 @@ fn perform(text: Str) -> Performance {
 // The rows of each line, without their styles.
 fn page(performance: Performance, layout: Layout) -> List<List<Text>> {
   var lines = List<List<Text>>(), start: Size = 0
-  for end in line_ends(performance.script.value, layout) {
+  for end in line_ends(performance.script.value, performance.passage, layout) {
     lines.push(rows(performance, start, end, layout).map(row => row.map(run => run.text).join("")))
     start = end
   }
