@@ -1,4 +1,5 @@
-// A performance that's under way: how fast it goes, and whether it's paused.
+// A performance or a practice that's under way: how fast it goes, and whether it's paused.
+import ./passage { Passage }
 import ./performance { Performance }
 import ./script { Script }
 
@@ -9,8 +10,19 @@ pub table Pace | beat: Duration {
   brisk        | 70ms
 }
 
-pub data Act { performance: Performance, pace: Pace, is_paused: Bool = false }
+pub data Act {
+  performance: Performance,
+  pace: Pace,
+  is_paused: Bool = false,
+  is_practice: Bool = false,
+}
 
 pub fn Act.new(take script: Frozen<Script>, pace: Pace) -> Act {
   Act { performance: Performance(script), pace }
+}
+
+// A practice of the passage around this letter of the performance.
+pub fn Act.practice(performance: Performance, letter: Size, pace: Pace) -> Act {
+  passage = Passage.around(performance.script.value, letter)
+  Act { performance: performance.rewound(passage), pace, is_paused: true, is_practice: true }
 }

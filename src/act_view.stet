@@ -4,7 +4,7 @@ import extra/tui { Run }
 import ./act { Act }
 import ./controls
 import ./look
-import ./performance { Performance, lead_out }
+import ./performance { lead_out }
 import ./seats
 import ./spectator { Gesture }
 import ./stage
@@ -22,7 +22,7 @@ pub fn show(edit act: Act) -> Bool {
 // A short screen gives up the stage first and then the seats, since the game needs neither.
 fn draw(act: Act, rows: Size) {
   audience = act.performance.audience
-  heading(act.performance)
+  heading(act)
   ui.canvas((edit frame) => stage.draw(edit frame, act.performance))
   ui.canvas(height: :fixed(ticker.rows), (edit frame) => ticker.draw(edit frame, act.performance))
   ui.styled_text([commentary(act)], wraps: false, align: :center)
@@ -60,10 +60,12 @@ fn wait(edit act: Act) -> Bool {
   controls.is_typed('Q', help: "walk off")
 }
 
-fn heading(performance: Performance) {
+fn heading(act: Act) {
+  performance = act.performance
+  title = if act.is_practice { "Practice" } else { performance.script.title }
   slips = performance.slips.size
   ui.row(gap: 2, padding: (1, 0), () => {
-    ui.label(performance.script.title, style: look.strong, width: :at_most(24))
+    ui.label(title, style: look.strong, width: :at_most(24))
     ui.progress_bar(performance.spoken(), performance.passage.length(), style: look.faint)
     ui.label("Slips: {slips}", style: if slips == 0 { look.safe } else { look.caught })
   })

@@ -1,6 +1,7 @@
 import extra/tui { Frame }
 import ./cells { Cell }
 import ./passage { lead_in }
+import ./performance { Performance }
 import ./samples { Phrases, Piece }
 import ./script { Script }
 import ./spectator { Spectator }

@@ -1,13 +1,19 @@
 // The game's screens, and the keys that lead from one to another.
 import extra/term_ui as ui
-import ./act { Act }
+import ./act { Act, Pace }
 import ./act_view
 import ./controls
 import ./look
 import ./menu { Menu }
 import ./review { Review }
 
-type Screen = menu | act(Act) | review(Review)
+// During a practice and its review, the performance's review waits as `original`.
+type Screen =
+  | menu
+  | act(Act)
+  | review(Review)
+  | practice(Act, original: Review)
+  | practice_review(Review, original: Review)
 
 // The menu outlasts its screen, so that it remembers what was chosen.
 pub type App { menu: Menu, screen: Screen = :menu }
@@ -31,20 +37,49 @@ fn App.show_screen(edit self, columns: Size) {
       @menu.show()
       if ui.is_pressed(:enter, help: "go on stage") { @screen = :act(@menu.chosen_act()) }
       if is_quit_pressed() { ui.quit() }
-      footer("↑↓ script  ←→ pace  ")
+      footer("↑↓ script  ←→ pace")
     }
     :act(act) => if act_view.show(edit act) { @screen = :review(Review(act.performance)) }
     :review(review) => {
       review.show()
-      arrows = review_arrows(review, columns)
+      has_slips = review.chosen_letter() is not none
       is_too_soon = review.is_in_first_second()
+      if has_slips and controls.is_typed('P', help: "practice") {
+        review.set_aside()
+        @screen = practice_screen(review, @menu.pace)
+      }
+
       if controls.is_typed('R', help: "try again") { @screen = :act(@menu.chosen_act()) }
       if ui.is_pressed(:enter, help: "menu") { @screen = :menu }
       if ui.is_pressed(:escape) and not is_too_soon { @screen = :menu }
       if is_quit_pressed() and not is_too_soon { ui.quit() }
-      footer(arrows)
+      review_footer(has_slips, columns)
+    }
+    :practice(act, original) => if act_view.show(edit act) {
+      review = Review.of_practice(act.performance, original.performance.value)
+      @screen = :practice_review(review, original)
+    }
+    :practice_review(review, original) => {
+      // The two reviews mustn't share a timer or a scroll position.
+      ui.component("practice", () => review.show())
+      has_slips = review.chosen_letter() is not none
+      is_too_soon = review.is_in_first_second()
+      if controls.is_typed('P', help: "or r try again") or controls.is_typed('R') {
+        @screen = practice_screen(original, @menu.pace)
+      } else if ui.is_pressed(:enter, help: "or esc back")
+          or (ui.is_pressed(:escape) and not is_too_soon) {
+        @screen = :review(original)
+      }
+
+      if is_quit_pressed() and not is_too_soon { ui.quit() }
+      review_footer(has_slips, columns)
     }
   }
+}
+
+fn practice_screen(take original: Review, pace: Pace) -> Screen {
+  letter = original.chosen_letter() else panic("only a slip can be practiced")
+  :practice(Act.practice(original.performance.value, letter, pace), original)
 }
 
 fn is_quit_pressed() -> Bool { controls.is_typed('Q', help: "quit") }
@@ -52,15 +87,19 @@ fn is_quit_pressed() -> Bool { controls.is_typed('Q', help: "quit") }
 // A narrower screen names the arrows and no more, so that the footer stays on one row.
 const min_columns_for_arrow_help = 63
 
-fn review_arrows(review: Review, columns: Size) -> Text {
-  if review.chosen_letter() is none { return "↑↓ scroll  " }
-  if columns >= min_columns_for_arrow_help { "↑↓ scroll  ←→ slip  " } else { "↑↓←→ " }
+fn review_footer(has_slips: Bool, columns: Size) {
+  if not has_slips {
+    footer("↑↓ scroll")
+  } else if columns >= min_columns_for_arrow_help {
+    footer("↑↓ scroll  ←→ slip")
+  } else {
+    footer("↑↓←→", gap: 1)
+  }
 }
 
-// `key_help` doesn't know what the widgets do with the arrows, so the caller says, and
-// ends with the gap.
-fn footer(arrows: Str) {
-  ui.row(() => {
+// `key_help` doesn't know what the widgets do with the arrows, so the caller says.
+fn footer(arrows: Str, gap: Size = 2) {
+  ui.row(gap: gap, () => {
     ui.label(arrows, style: look.faint)
     ui.key_help()
   })

@@ -1,7 +1,7 @@
 import ./audience { Audience }
 import ./passage { lead_in }
 import ./performance { lead_out }
-import ./samples { Press, script_s }
+import ./samples { Gaps, Press, Taps, script_s }
 import ./script { Script }
 
 type Player { app: App, session: ui.Session }
@@ -278,9 +278,13 @@ test "no keys alter the script or move it along" (choices: List<u8>) {
 const right_arrow = "\x1b[C"
 const left_arrow = "\x1b[D"
 
+fn Player.act(self) -> Act? {
+  if @app.screen is :act(act) | :practice(act, _) { act } else { none }
+}
+
 // Plays on until the act ends or this beat is next, and presses the keys on the way.
 fn Player.perform(edit self, presses: [Press], end: Int? = none) {
-  while @app.screen is :act(act) and end != act.performance.beat() {
+  while @act() is some(act) and end != act.performance.beat() {
     now = act.performance.beat()
     for (beat, gesture) in presses {
       if beat == now { @press("{controls.key_for(gesture)}") }
@@ -333,4 +337,173 @@ test "a stale kick is seen by those whom it bores" {
   expect player.sees("─ Ada Bert    ") and player.sees("Slip 1 of 3: K was stale.")
   player.press(right_arrow)
   expect player.sees("Slip 2 of 3: It needed a fresh gesture.")
+}
+
+fn Player.beat(self) -> Int? { @act()?.performance.beat() }
+
+// Presses P or R, then Space, and plays the practice to its end.
+fn Player.practice(edit self, presses: [Press], key: Str = "p") {
+  @press("{key} ")
+  @perform(presses)
+}
+
+test "P opens a paused practice, which plays the passage and nothing beyond it" {
+  var player = after_performing(script_s, [(5, :kick), (35, :kick)]), heard = ""
+  player.press(each("p", "P"))
+  player.wait(20)
+  expect player.sees(" Practice  ░") and player.sees("Paused") and player.beat() == 10
+  expect player.sees("\n{" ".repeat(27)}{script_s[10..61]}\n")
+
+  player.press(" ")
+  for beat in 10..61 + lead_out {
+    if beat == 35 { player.press("k") }
+    rows = player.screen().lines().map(line => line.pad_end(80))
+    ticker = rows[1 + (rows.find_where(row => row.contains("▼")) else panic("it isn't on stage"))]
+    expect not ticker.contains("p") and player.sees("█  Slips: 2") == (beat >= 61)
+    heard.add(ticker[26..27])
+    player.wait(1)
+  }
+
+  expect heard.trim() == script_s[10..61]
+  expect player.sees("Practice: 2 slips, where the performance had 2.")
+  expect not player.sees("marked letter") and not player.sees("Silence")
+  expect player.sees("│ {" ".repeat(25)}K  ") and player.sees("│ {script_s[10..54]} ")
+  expect player.sees("│ xxxxxxm ") and player.sees("Slip 1 of 2: K was stale.")
+  expect player.sees("─ Ada Bert    ") and player.sees("─ Ada Bert Cleo Dot Enzo Finn")
+}
+
+test "P or R plays the same passage again, and Enter returns to the performance's review" {
+  var player = after_performing(script_s, [(5, :kick), (35, :kick)])
+  review = player.screen()
+  player.practice([(35, :kick)])
+  player.press(right_arrow)
+  expect player.sees("Slip 2 of 2:")
+  key = each("p", "r", "P", "R")
+  for _ in 0..2 {
+    player.press(key)
+    expect player.beat() == 10 and player.sees("Paused")
+    player.practice([(36, :head_turn), (58, :eyebrow_lift)], key: "")
+    expect player.sees("Practice: 0 slips, where the performance had 2.")
+  }
+
+  player.press("\r")
+  expect player.screen() == review
+  player.wait_for(500ms)
+  player.press("\x1b")
+  expect player.screen() == review
+  player.press("r")
+  expect player.beat() == -lead_in and player.sees(" Test  ░")
+  player.perform([])
+  expect player.sees("3 slips in 3 marked letters.")
+}
+
+test "a gesture from before the passage bores the audience, and one from inside it doesn't" {
+  (first, heading) = each((9, "Practice: 2 slips"), (10, "Practice: 1 slip,"))
+  var player = after_performing(script_s, [(first, :kick), (31, :kick)])
+  player.practice([(31, :kick)])
+  expect player.sees(heading) and player.sees("─ Ada Bert Cleo    ") == (first == 9)
+}
+
+test "a practice goes on past where I walked off, and can be walked off too" {
+  var player = Player("a big map")
+  player.perform([], end: 4)
+  player.press(" qp")
+  expect player.beat() == -28
+  player.practice([], key: "")
+  expect player.sees("Practice: 3 slips, where the performance had 1.") and player.sees("a big map")
+  player.press("rq")
+  expect player.sees("You walked off before the end.") and not player.sees("Practice:")
+
+  frame =
+    player.session.render((edit provider) => with ui.View = edit provider { player.app.show() })
+  expect frame.runs().any(row => row.any(run => run.text == "a big map" and run.style.dim))
+}
+
+test "a practice has the performance's pace" {
+  (sideways, beat) = each((left_arrow, 125ms), (right_arrow, 70ms))
+  var player = Player("Bump")
+  player.press(" q\r{sideways}\r")
+  player.wait_for(beat * (lead_in + 1))
+  player.press(" qp ")
+  player.wait_for(beat * 20)
+  expect player.beat() == -10
+}
+
+test "Q and Esc wait for a second in a practice's review, and again after the return" {
+  var player = after_standing_still("a big map")
+  player.wait_for(2s)
+  player.practice([])
+  for heading in ["Practice: 3 slips", "3 slips in 3 marked letters."] {
+    player.wait_for(995ms)
+    player.press("q\x1b")
+    expect player.sees(heading) and not player.session.has_quit()
+    player.wait_for(20ms)
+    if each(false, true) {
+      player.press("q")
+      expect player.session.has_quit()
+      return
+    }
+
+    player.press("\x1b")
+    expect not player.sees(heading)
+  }
+
+  expect player.sees("Tonight's bill")
+}
+
+test "the smallest screen has both reviews' keys, and a practice's whole heading" {
+  var player = after_standing_still("a big map")
+  player.session.resize((48, 8))
+  expect player.sees("←→ p practice  r try again  enter menu  q quit")
+  player.practice([])
+  expect player.sees("Practice: 3 slips, where the performance had 3.")
+  expect player.sees("←→ p or r try again  enter or esc back  q quit")
+
+  player = after_standing_still("b".repeat(12))
+  player.session.resize((48, 8))
+  player.practice([])
+  expect player.screen()
+    .words()
+    .list()
+    .join(" ")
+    .starts_with("Practice: 12 slips, where the performance had 12.")
+}
+
+data Try { taps: Taps, walks_off_after: u8?, goes_back: Bool }
+type Tries = List<Try> where it.size <= 3
+
+test "no practice changes the performance's review, or the next practice" (
+  gaps: Gaps,
+  taps: Taps,
+  choice: u8,
+  tries: Tries,
+) {
+  var player = Player("b" + samples.spaced_letters(gaps).replace("b", "b\n"))
+  player.session.resize((1, 1))
+  player.perform(samples.presses(taps))
+  player.session.resize((48, 12))
+  player.press(right_arrow.repeat(choice % 8))
+  review = player.screen()
+  if not review.contains("Slip ") { return }
+  player.press("p")
+  opening = (player.screen(), player.act()?.performance.audience)
+  for attempt in tries {
+    player.press(" ")
+    start = player.beat() else panic("it isn't on stage")
+    presses =
+      samples.presses(attempt.taps).map(((beat, gesture)) => (start + lead_in + beat, gesture))
+    player.perform(presses, end: attempt.walks_off_after.map(beats => start + beats))
+    if player.act() is not none { player.press(" q") }
+    player.press(right_arrow)
+    if attempt.goes_back {
+      player.press("\r")
+      expect player.screen() == review
+    }
+
+    player.press("p")
+    expect (player.screen(), player.act()?.performance.audience) == opening
+  }
+
+  player.press("q\r")
+  expect player.screen() == review
 }

@@ -7,7 +7,7 @@ import ./look
 import ./script { Script }
 import ./spectator { Gesture }
 
-pub type Menu { scripts: List<Frozen<Script>>, selected: Size = 0, pace: Pace }
+pub type Menu { scripts: List<Frozen<Script>>, selected: Size = 0, pub readonly pace: Pace }
   where selected < scripts.size
 
 pub fn Menu.new(take scripts: List<Script>, pace: Pace) -> Menu {

@@ -1,4 +1,5 @@
-// The screen after a performance: a verdict, the transcript, and the reason for one chosen slip.
+// The screen after a performance or a practice: a summary, the transcript, and the reason for one
+// chosen slip.
 import extra/term_ui as ui
 import extra/tui { Run }
 import ./audience { is_drawn }
@@ -23,6 +24,8 @@ fn Choice.new(performance: Performance, index: Size) -> Choice {
 
 pub type Review {
   pub readonly performance: Frozen<Performance>,
+  // For a practice, how many slips the performance had in the same passage.
+  slips_to_beat: Size? = none,
   // There's none if there are no slips.
   choice: Choice?,
   // The line to scroll to, or beyond it if that wouldn't show the chosen slip.
@@ -41,11 +44,19 @@ pub fn Review.new(take performance: Performance) -> Review {
   Review { performance: Frozen.of(performance), choice }
 }
 
+pub fn Review.of_practice(take practice: Performance, performance: Performance) -> Review {
+  slips = performance.slips_in(practice.passage.start(), practice.passage.end)
+  Review { ..Review(practice), slips_to_beat: slips.size }
+}
+
 // The glyph of the chosen slip.
 pub fn Review.chosen_letter(self) -> Size? { @choice?.at }
 
 // The panel's borders, and room in it for a line of the script with two of its slips.
 const min_panel_rows = 5
+
+// A narrower screen needs its whole width for a practice's heading.
+const min_columns_for_margin = 53
 
 pub fn Review.show(edit self) {
   // The first frame may be slow to wrap, or wait for the terminal, so the time is taken after it.
@@ -56,10 +67,19 @@ pub fn Review.show(edit self) {
   if ui.is_pressed(:left) { @move_choice(-1) }
   if ui.is_pressed(:right) { @move_choice(1) }
 
-  ui.with_size((_, rows) => {
+  ui.with_size((columns, rows) => {
     // On a short screen the summary is cut, so that it can't crowd out the script.
     height: ui.Length = :at_most(max(rows - min_panel_rows, 0))
-    ui.column(height: height, padding: (2, 0), () => summary(@performance.value))
+    margin: Size = if @slips_to_beat is not none and columns < min_columns_for_margin {
+      0
+    } else {
+      2
+    }
+
+    ui.column(height: height, padding: (margin, 0), () => {
+      summary(@performance.value, @slips_to_beat, max(columns - 2 * margin, 0))
+    })
+
     @show_transcript()
   })
 }
@@ -67,6 +87,12 @@ pub fn Review.show(edit self) {
 fn Review.move_choice(edit self, step: Int) {
   from = @choice?.index else return
   @choice = Choice(@performance.value, (from + step).clamp(0, @performance.slips.size - 1))
+  @pending_scroll = ui.visible_items("transcript").0
+}
+
+// When it's next shown, it has a new first second, and scrolls back to where it was.
+pub fn Review.set_aside(edit self) {
+  @shown_at = none
   @pending_scroll = ui.visible_items("transcript").0
 }
 
@@ -138,16 +164,22 @@ fn Review.line_ends(edit self, layout: Layout) -> Frozen<List<Size>> {
   line_ends
 }
 
-fn summary(performance: Performance) {
+fn summary(performance: Performance, slips_to_beat: Size?, columns: Size) {
   slips = performance.slips
   slip_count = slips.size.with_noun("slip", "slips")
   marked = performance.script.marked_count
-  if verdict(performance) is some(earned) {
-    ui.text(earned.remark, style: if earned is :ovation { look.safe } else { look.exposed })
-    ui.text("{slip_count} in {marked.with_noun("marked letter", "marked letters")}.")
-  } else {
+  if performance.spoken() < performance.passage.length() {
     ui.text("You walked off before the end.", style: look.exposed)
     ui.text("{slip_count} so far. What you didn't say is dimmed.")
+  } else if slips_to_beat is some(count) {
+    // It's given a row at a time, so that a short screen cuts the tally and not this.
+    style = if slips.is_empty() { look.safe } else { look.exposed }
+    heading = Run { text: "Practice: {slip_count}, where the performance had {count}.", style }
+    for row in tui.wrap([heading], columns) { ui.styled_text(row, wraps: false) }
+  } else {
+    earned = verdict(performance) else panic("a performance is the whole script")
+    ui.text(earned.remark, style: if earned is :ovation { look.safe } else { look.exposed })
+    ui.text("{slip_count} in {marked.with_noun("marked letter", "marked letters")}.")
   }
 
   if not slips.is_empty() {
