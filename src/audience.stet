@@ -52,6 +52,18 @@ pub spec fn is_drawn(who: Spectator, cues: [Cue], beat: Int) -> Bool {
   last.beat <= beat < last.beat + hold or is_drawn(who, earlier, beat)
 }
 
+// A gaze doesn't depend on the gestures that come after it.
+pub proof fn later_cues_are_unseen(cues: [Cue], count: Size, beat: Int) {
+  require count <= cues.size
+  require every index in count..cues.size { cues[index].beat > beat }
+
+  claim every who: Spectator {
+    is_drawn(who, cues, beat) == is_drawn(who, cues[..count], beat)
+  }
+
+  if count < cues.size { later_cues_are_unseen(cues[..cues.size - 1], count, beat) }
+}
+
 // Whether the gesture wasn't made in the 170 beats before this one.
 pub spec fn is_rested(cues: [Cue], gesture: Gesture, beat: Int) -> Bool {
   every cue in cues { cue.gesture != gesture or cue.beat + 170 <= beat }
@@ -117,6 +129,9 @@ fn Mind.boredom(self, gesture: Gesture, beat: Int) -> Boredom {
 
 // The gestures that were made before this beat was next.
 pub fn Audience.cues_before(self, beat: Int) -> [Cue] {
+  claim result.size <= @cues.size and result == @cues[..result.size]
+  claim every index, cue in @cues { (index < result.size) == (cue.beat < beat) }
+
   @cues[..@cues.partition_point(cue => cue.beat < beat)]
 }
 

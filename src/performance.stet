@@ -1,6 +1,6 @@
 // One run through a script or a passage of it, in front of an audience. Glyph n is spoken on beat
 // n.
-import ./audience { Audience, Cue, is_drawn, is_rested }
+import ./audience { Audience, Cue, is_drawn, is_in_order, is_rested, later_cues_are_unseen }
 import ./passage { Passage, lead_in }
 import ./script { Script }
 import ./spectator { Gesture, Spectator }
@@ -137,6 +137,10 @@ pub fn Performance.is_making(self, gesture: Gesture) -> Bool {
 
 // Whether the dummy is still making the gesture at this beat, after these cues.
 pub fn is_under_way(cues: [Cue], gesture: Gesture, beat: Int) -> Bool {
+  claim if is_in_order(cues) {
+    result == any cue in cues { cue.gesture == gesture and beat < cue.beat + 4 }
+  }
+
   latest = cues.last_where(cue => cue.gesture == gesture) else return false
   beat < latest.beat + gesture_beats
 }
@@ -176,6 +180,30 @@ pub fn Performance.slips_in(self, start: Int, end: Int) -> [Slip] {
 
 pub fn Performance.is_slip(self, at: Int) -> Bool {
   claim result == any slip in @slips { slip.at == at }
+  claim result
+    == (@passage.has(at)
+      and at < @beat()
+      and @script.is_marked(at)
+      and any who: Spectator { not is_drawn(who, @audience.cues, at) })
 
   not @slips_in(at, at + 1).is_empty()
+}
+
+// **A faithful practice.** Two runs that have both spoken a glyph, after the same gestures, agree
+// on whether it slipped and on who saw it.
+pub proof fn same_gestures_give_same_slips(one: Performance, other: Performance, at: Size) {
+  require one.script == other.script
+  require one.passage.has(at) and at < one.beat() and other.passage.has(at) and at < other.beat()
+  require one.audience.cues_before(at + 1) == other.audience.cues_before(at + 1)
+
+  claim one.is_slip(at) == other.is_slip(at)
+  claim every slip in one.slips_in(at, at + 1) {
+    every twin in other.slips_in(at, at + 1) {
+      every who: Spectator { slip.witnesses.has(who) == twin.witnesses.has(who) }
+    }
+  }
+
+  count = one.audience.cues_before(at + 1).size
+  later_cues_are_unseen(one.audience.cues, count, at)
+  later_cues_are_unseen(other.audience.cues, count, at)
 }
