@@ -150,9 +150,7 @@ pub fn audience_after(cues: [Cue], beat: Int) -> Audience {
   claim result.cues == cues and result.beat == beat
 
   var audience = Audience(-lead_in)
-  for index, cue in cues {
-    invariant audience.cues == cues[..index]
-
+  for cue in cues {
     audience.wait_until(cue.beat)
     audience.see(cue.gesture)
   }
