@@ -293,20 +293,21 @@ test "however the terminal stalls, each character in turn is seen under the ▼"
   expect Stdout.out.contains("3 slips in 3 marked letters.")
 }
 
-// How long the terminal showed the review, before it showed the menu or the game ended.
-fn time_on_review() -> Duration {
+// How long the terminal showed the review that has this in its footer, each time that it did.
+fn times_on_review(footer: Str) -> List<Duration> {
   var pane = tui.Pane.new(Terminal.columns, Terminal.rows, 0), shown: MonotonicTime? = none
+  var times = List<Duration>()
   for at, call in Stdout.write_unbuffered.calls {
     _ = pane.push(call.args.data)
-    is_review = pane.frame(0).text().contains("try again")
-    if shown is some(start) {
-      if not is_review { return Taken.times[at] - start }
-    } else if is_review {
-      shown = Taken.times[at]
+    if pane.frame(0).text().contains(footer) {
+      shown = shown else Taken.times[at]
+    } else if shown.take() is some(start) {
+      times.push(Taken.times[at] - start)
     }
   }
 
-  if shown is some(start) { Clock.monotonic() - start } else { 0ms }
+  if shown is some(start) { times.push(Clock.monotonic() - start) }
+  times
 }
 
 table PauseKey | typed: Str {
@@ -353,7 +354,29 @@ test "no key that pauses or walks off closes the review before it has been up fo
 
   Stdin.after(5m, "\x03")  // If it never does, this fails the test.
   expect main_with_stalls(stalls, Duration.from_ms(lag else 0)) == 0
-  expect time_on_review() >= 1s
+  expect times_on_review("try again") is [time_shown] and time_shown >= 1s
+}
+
+test "leaning on Esc gives a practice's review its second, and then the performance's another" (
+  hiccups: Hiccups,
+  lag: Gap?,
+) {
+  run_as_written()
+  sim.set_max_delay(0ms)  // For the same reason as above.
+  (Terminal.columns, Terminal.rows) = (48, 8)
+  name_a_file("b")
+  Stdin.after(1s, "\r")
+
+  // The stalls begin as the player walks off the practice.
+  stalls = stalls_from(hiccups).map(stall => Stall { start: stall.start + 1m, end: stall.end + 1m })
+  Stdin.after(50s, "p")
+  Stdin.after(61s, "q")
+  end = (stalls.last()?.end else 61s) + 10s
+  for count in 1..(end - 61s).ms() / 100 { Stdin.after(61s + 100ms * count, "\x1b") }
+  Stdin.after(end + 1m, "q")
+  expect main_with_stalls(stalls, Duration.from_ms(lag else 0)) == 0
+  expect times_on_review("esc back") is [practice] and practice >= 1s
+  expect times_on_review("enter menu") is [_, returned] and returned >= 1s
 }
 
 test "a file that's blank or isn't text is refused" {

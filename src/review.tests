@@ -80,6 +80,7 @@ fn follow_pointer(rows: [List<Cell>], column: Size) -> Text {
 fn expected_entries(steps: [Step], performance: Performance, uses_initials: Bool) -> List<Entry> {
   var entries = List<Entry>()
   for at, step in steps {
+    if not performance.passage.has(at) { continue }
     cue = performance.audience.cues.first_where(cue => cue.beat == at)
     key = if cue is some(made) { "{controls.key_for(made.gesture)}" } else { " " }
     if key != " " and (step.piece.shown == "↵" or step.piece.shown.starts_with(" ")) {
@@ -131,6 +132,32 @@ test "each character is shown as it went, under its gesture and over a pointer t
   rows = page(review.draw(edit session))
   expect read_entries(rows) == expected_entries(steps, performance, uses_initials: columns < 62)
   expect rows.count(row => is_pointer(row)) == performance.slips.size
+}
+
+test "a practice's review has all of its passage, and nothing else" (
+  phrases: Phrases,
+  choice: u8,
+  columns: Columns,
+) {
+  steps = samples.steps(phrases)
+  performance = samples.perform(steps, steps.size)
+  letter = performance.slips.get(choice % max(performance.slips.size, 1))?.at else return
+  presses = performance.audience.cues.map(cue => (cue.beat + 1, cue.gesture))
+  practice = samples.practice(performance, letter, presses)
+  expect (practice.passage.start(), practice.passage.end)
+    == (max(letter - 30, 0), min(letter + 21, steps.size))
+
+  var review = Review.of_practice(practice, performance)
+  var session = ui.Session.new(tall_screen(columns, steps))
+  frame = review.draw(edit session)
+  expect read_entries(page(frame)) == expected_entries(steps, practice, uses_initials: columns < 62)
+  had = performance.slips.count(slip => letter - 30 <= slip.at <= letter + 20)
+  slips = practice.slips.size.with_noun("slip", "slips")
+  expect frame.text()
+    .words()
+    .list()
+    .join(" ")
+    .starts_with("Practice: {slips}, where the performance had {had}.")
 }
 
 test "after walking off, a slip is red, a hidden letter is green and the rest is dimmed" {

@@ -35,12 +35,18 @@ fn main() {
   wait_for(terminal, edit screen, "epic.txt")
 
   // Go on stage, kick far too early, walk off with two Qs to spare, and go to the review's end.
+  // Then practice the second slip, and come back.
   for (keys, text) in [
     ("\rk", "■···"),
     ("", "Slips: 2"),
     (" qqq", "2 slips so far"),
     ("", "─ Ada Bert Cleo Dot Enzo Finn"),
     ("\x1b[F", "FINIS"),
+    ("\x1b[C", "Slip 2 of 2"),
+    ("", "│ Boo! I said"),
+    ("p", "Paused"),
+    (" ", "Practice: 1 slip, where the performance had 1."),
+    ("\r", "Slip 2 of 2"),
   ] {
     terminal.add(keys.bytes)
     wait_for(terminal, edit screen, text)
