@@ -1,7 +1,7 @@
 # Notes
 
 ## Open questions
-None.
+- Should a reason allow for ignored keys? Say that I press L twice in quick succession, so that the second is ignored, and I'm told that L came 5 beats early. That's true if the second press stays ignored. Had I moved only the first, the second would have counted, and the letter might still have slipped. For now a reason goes by gestures alone.
 
 ## Rules that must always hold
 1. **Fair slips.** I get a slip exactly when I speak a marked letter while someone is watching me, and its witnesses are exactly the people who were watching.
@@ -35,8 +35,9 @@ None.
 - The review has the whole account on a screen of 22 by 8 or more. On a short one its summary is cut, so that three rows are left for the script.
 - A row above a line of the review shows J, K or L over the character that was next to be spoken, or + for several. A line break's place is just after its line. Ignored keys aren't shown, nor are gestures in the silence around the script or the passage. A line without gestures gets no row.
 - A review opens with its first slip chosen. → and ← stop at the ends. Without slips they do nothing, and nor does P in a performance's review.
-- Choosing a slip scrolls the review only if it has to. If the slip's letter and its witnesses are too far apart for the panel, the letter is shown.
-- The reason is on the panel's bottom border, so that it takes no row from the script or the summary. It's the first of these that fits, and gestures in the silences count too:
+- Choosing a slip, or returning from a practice, keeps the review's top line if the slip is in view from there, and otherwise scrolls to the slip's line. If its letter and its witnesses are too far apart for the panel, the letter is shown. Resizing doesn't scroll to it.
+- The chosen slip's letter, its own row of the pointer and its witnesses are cyan. Below 63 columns, the footer lists the arrows without saying what they do.
+- The reason is on the panel's bottom border, so that it takes no row from the script or the summary. At 48 columns it's whole while its two numbers have 11 digits between them. It's the first of these that fits, and gestures in the silences count too:
   1. Late: the first gesture in the 4 beats after the letter that would have hidden it, if made just before it. One made with the letter under the ▼ is 1 beat late. One whose key would have been ignored then doesn't count.
   2. Stale: the last earlier gesture that would have hidden it, if nobody had been bored with that one showing.
   3. Early: my last gesture before it, if made up to 8 beats later without passing a marked letter. The fewest beats are given.
