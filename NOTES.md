@@ -35,7 +35,7 @@
 - The review has the whole account on a screen of 22 by 8 or more. On a short one its summary is cut, so that three rows are left for the script.
 - A row above a line of the review shows J, K or L over the character that was next to be spoken, or + for several. A line break's place is just after its line. Ignored keys aren't shown, nor are gestures in the silence around the script or the passage. A line without gestures gets no row.
 - A review opens with its first slip chosen. → and ← stop at the ends. Without slips they do nothing, and nor does P in a performance's review.
-- Choosing a slip, or returning from a practice, keeps the review's top line if the slip is in view from there, and otherwise scrolls to the slip's line. If its letter and its witnesses are too far apart for the panel, the letter is shown. Resizing doesn't scroll to it.
+- Choosing a slip, or returning from a practice, leaves the review where it was if the slip is in view, and otherwise scrolls to the slip's line. If its letter and its witnesses are too far apart for the panel, the letter is shown. Resizing doesn't scroll to it.
 - The chosen slip's letter, its own row of the pointer and its witnesses are cyan. Below 63 columns, the footer lists the arrows without saying what they do.
 - The reason is on the panel's bottom border, so that it takes no row from the script or the summary. At 48 columns it's whole while its two numbers have 11 digits between them. It's the first of these that fits, and gestures in the silences count too:
   1. Late: the first gesture in the 4 beats after the letter that would have hidden it, if made just before it. One made with the letter under the ▼ is 1 beat late. One whose key would have been ignored then doesn't count.

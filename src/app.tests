@@ -469,6 +469,18 @@ test "the smallest screen has both reviews' keys, and a practice's whole heading
     .starts_with("Practice: 12 slips, where the performance had 12.")
 }
 
+test "a review that's scrolled to the middle of a line is just the same after a practice" {
+  var player = after_standing_still("b\nb\nb\nb\nb\nz")
+  player.session.resize((48, 12))
+  player.press(each(right_arrow.repeat(4), "{right_arrow}\x1b[B"))
+  review = player.screen()
+  expect review.contains("╮\n│ └─")
+  player.press("p")
+  player.press("q")
+  player.press("\r")
+  expect player.screen() == review
+}
+
 data Try { taps: Taps, walks_off_after: u8?, goes_back: Bool }
 type Tries = List<Try> where it.size <= 3
 

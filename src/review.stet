@@ -12,7 +12,11 @@ import ./stall
 import ./transcript { Layout }
 
 // The script as it was last wrapped. A long one takes too long to wrap again for each frame.
-type Wrapping { layout: Layout, line_ends: Frozen<List<Size>> }
+type Wrapping { layout: Layout, line_ends: Frozen<List<Size>>, row_ends: Frozen<List<Size>> }
+
+fn Wrapping.first_row(self, line: Size) -> Size {
+  if line == 0 { 0 } else { @row_ends.value[line - 1] }
+}
 
 // One of the performance's slips. Its reason is kept, since finding that replays every gesture.
 type Choice { index: Size, at: Size, reason: Reason }
@@ -28,7 +32,7 @@ pub type Review {
   slips_to_beat: Size? = none,
   // There's none if there are no slips.
   choice: Choice?,
-  // The line to scroll to, or beyond it if that wouldn't show the chosen slip.
+  // The row to scroll to, unless that wouldn't show the chosen slip.
   pending_scroll: Size? = 0,
   wrapping: Wrapping? = none,
   // When it reached the screen, by `ui.elapsed`.
@@ -106,15 +110,16 @@ fn Review.show_transcript(edit self) {
   title = copy @performance.script.title
   ui.panel(title, padding: (1, 0), () => ui.with_size((columns, height) => {
     // The scrollbar takes a column, and has a blank one before it.
-    layout = Layout(max(columns - 2, 0))
-    ends = @line_ends(layout)
-    ui.scroll_list("transcript", ends.value.size, line => {
-      for row in @rows(ends.value, line, layout) { ui.styled_text(row, wraps: false) }
+    wrapping = @wrap(Layout(max(columns - 2, 0)))
+
+    // The items are rows and not lines, since the list only says which item is at its top.
+    ui.scroll_list("transcript", wrapping.row_ends.value.last() else 0, row => {
+      ui.styled_text(@row(wrapping, row), wraps: false)
     })
 
     if @choice is some(choice) { show_reason(choice, @performance.slips.size, columns) }
     if @pending_scroll is some(top) and ui.visible_items("transcript").1 > 0 {
-      @scroll_from(top, ends.value, layout, height)
+      ui.scroll_to("transcript", @top_row(wrapping, top, height))
       @pending_scroll = none
     }
   }))
@@ -128,40 +133,43 @@ fn show_reason(choice: Choice, slip_count: Size, columns: Size) {
   ui.overlay(:below, () => ui.label("{margin}{line}{margin}", style: look.key))
 }
 
-fn Review.line_start(self, ends: [Size], line: Size) -> Size {
-  if line == 0 { @performance.passage.start() } else { ends[line - 1] }
+// The glyph at which the line starts, and the one at which it ends.
+fn Review.glyphs(self, wrapping: Wrapping, line: Size) -> (Size, Size) {
+  ends = wrapping.line_ends.value
+  (if line == 0 { @performance.passage.start() } else { ends[line - 1] }, ends[line])
 }
 
-fn Review.rows(self, ends: [Size], line: Size, layout: Layout) -> List<List<Run>> {
-  transcript.rows(@performance.value, @line_start(ends, line), ends[line], layout, @chosen_letter())
+fn Review.row(self, wrapping: Wrapping, row: Size) -> List<Run> {
+  line = wrapping.row_ends.value.partition_point(end => end <= row)
+  (start, end) = @glyphs(wrapping, line)
+  rows = transcript.rows(@performance.value, start, end, wrapping.layout, @chosen_letter())
+  rows[row - wrapping.first_row(line)]
 }
 
-// Scrolls to the line `top` if the chosen slip is then in view, and otherwise to the slip's line.
-fn Review.scroll_from(self, top: Size, ends: [Size], layout: Layout, height: Size) {
-  at = @chosen_letter() else return ui.scroll_to("transcript", top)
-  line = ends.partition_point(end => end <= at)
+// This is `top` if the chosen slip is in view from there, and otherwise the top of the slip's line.
+fn Review.top_row(self, wrapping: Wrapping, top: Size, height: Size) -> Size {
+  at = @chosen_letter() else return top
+  line = wrapping.line_ends.value.partition_point(end => end <= at)
+  (start, end) = @glyphs(wrapping, line)
 
-  // The slip runs from its letter down to its witnesses, past those of the line's later slips.
-  slip_rows = 1 + @performance.slips_in(at, ends[line]).size
-  gestures = @performance.audience.cues_in(@line_start(ends, line), ends[line])
-  var needed = slip_rows + if gestures.is_empty() { 0 } else { 1 }
-  for above in reverse top..line {
-    if needed > height { break }
-    needed += @rows(ends, above, layout).size
-  }
+  // Below the letter are the witnesses of the line's later slips, and then its own.
+  letter = wrapping.row_ends.value[line] - @performance.slips_in(start, end).size - 1
+  bottom = letter + 1 + @performance.slips_in(at, end).size
 
-  ui.scroll_to("transcript", if needed <= height { min(top, line) } else { line })
-  if slip_rows == height and not gestures.is_empty() { ui.scroll_by("transcript", 1) }
+  // Its witnesses matter more than the row of gestures, if only one of them fits.
+  first = if bottom - letter == height { letter } else { wrapping.first_row(line) }
+  if top <= first and bottom <= top + height { top } else { first }
 }
 
-fn Review.line_ends(edit self, layout: Layout) -> Frozen<List<Size>> {
-  claim covers(result.value, @performance.passage.start(), @performance.passage.end)
+fn Review.wrap(edit self, layout: Layout) -> Wrapping {
+  claim covers(result.line_ends.value, @performance.passage.start(), @performance.passage.end)
 
-  if @wrapping is some(wrapping) and wrapping.layout == layout { return wrapping.line_ends }
-  line_ends =
-    Frozen.of(transcript.line_ends(@performance.script.value, @performance.passage, layout))
-  @wrapping = Wrapping { layout, line_ends }
-  line_ends
+  if @wrapping is some(wrapping) and wrapping.layout == layout { return wrapping }
+  line_ends = transcript.line_ends(@performance.script.value, @performance.passage, layout)
+  row_ends = transcript.row_ends(@performance.value, line_ends)
+  wrapping = Wrapping { layout, line_ends: Frozen.of(line_ends), row_ends: Frozen.of(row_ends) }
+  @wrapping = wrapping
+  wrapping
 }
 
 fn summary(performance: Performance, slips_to_beat: Size?, columns: Size) {

@@ -84,6 +84,25 @@ fn line_end(script: Script, start: Size, limit: Size, columns: Size) -> Size {
   limit
 }
 
+// Returns the row of the page at which each line ends, and the next one starts.
+pub fn row_ends(performance: Performance, line_ends: [Size]) -> List<Size> {
+  var ends = List<Size>(), start = performance.passage.start(), row: Size = 0
+  ends.reserve(line_ends.size)
+  for end in line_ends {
+    // Most of a long script may be unsaid, and has neither gestures nor slips.
+    if start <= performance.beat() {
+      if not performance.audience.cues_in(start, end).is_empty() { row += 1 }
+      row += performance.slips_in(start, end).size
+    }
+
+    row += 1
+    ends.push(row)
+    start = end
+  }
+
+  ends
+}
+
 // The rows for the line start..end: its gestures if it has any, its text, and then one for each of
 // its slips. The last slip comes first, so that no pointers cross. The slip on the glyph `chosen`
 // stands out.
