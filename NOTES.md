@@ -1,7 +1,7 @@
 # Notes
 
 ## Open questions
-- Should a reason allow for ignored keys? Say that I press L twice in quick succession, so that the second is ignored, and I'm told that L came 5 beats early. That's true if the second press stays ignored. Had I moved only the first, the second would have counted, and the letter might still have slipped. For now a reason goes by gestures alone.
+- Should Space work in a review's first second, as P does? Space also pauses, so one that came just too late for that would close the review, against rule 7. For now it waits out that second with Q and Esc, also when I return from a practice. P and R work at once.
 
 ## Rules that must always hold
 1. **Fair slips.** I get a slip exactly when I speak a marked letter while someone is watching me, and its witnesses are exactly the people who were watching.
@@ -15,6 +15,8 @@
 9. **A faithful practice.** If I make the same gestures on the same beats, a practice has exactly the slips and witnesses that my performance had there.
 10. **Practice leaves no trace.** No practice changes my performance's review, or the next practice.
 11. **True reasons.** Had I put right just what a reason names, that letter wouldn't have slipped.
+12. **Any way in.** With the same gestures on the same beats, a practice has the same slips and witnesses whether Space, P or R began it.
+13. **One press, one thing.** One press of Space does one thing. The press that opens a practice doesn't also start it or pause it.
 
 ## Other rules
 - Every character takes one beat, including a space, a punctuation mark or a line break. A letter with its accents is one character.
@@ -29,22 +31,24 @@
 - While the terminal takes no output, the script waits. Keys aren't lost, but may not be answered until it takes output again. Missed beats are never made up for.
 - The script doesn't wait for output that's only buffered, and the terminal isn't asked to confirm frames. So about 30 characters on Linux, and perhaps many more on a remote connection, can be spoken unseen and slip.
 - Walking off before the last character earns no verdict. The review shows the slips so far, and dims what wasn't said. Leaving in the silence after it only skips the wait.
-- Q and Esc do nothing in the first second of either review, also when I return to one from a practice. They aren't saved for later, and don't start the second again. The other keys work at once, and the review never asks before it closes.
+- Space, Q and Esc do nothing in the first second of either review, also when I return to one from a practice. They aren't saved for later, and don't start the second again. The other keys work at once, and the review never asks before it closes.
 - That second begins when the terminal has taken the review's first frame, so a long script or a frozen screen doesn't use it up. A frame that's only buffered counts as taken.
 - A short screen gives up the stage, and below 14 rows the seats. Below 58 columns the names on the stage may be cut off.
 - The review has the whole account on a screen of 22 by 8 or more. On a short one its summary is cut, so that three rows are left for the script.
 - A row above a line of the review shows J, K or L over the character that was next to be spoken, or + for several. A line break's place is just after its line. Ignored keys aren't shown, nor are gestures in the silence around the script or the passage. A line without gestures gets no row.
-- A review opens with its first slip chosen. → and ← stop at the ends. Without slips they do nothing, and nor does P in a performance's review.
+- A review opens with its first slip chosen. → and ← stop at the ends. Without slips they do nothing, and nor do P and Space in a performance's review.
 - Choosing a slip, or returning from a practice, leaves the review where it was if the slip is in view, and otherwise scrolls to the slip's line. If its letter and its witnesses are too far apart for the panel, the letter is shown. Resizing doesn't scroll to it.
-- The chosen slip's letter, its own row of the pointer and its witnesses are cyan. Below 63 columns, the footer lists the arrows without saying what they do.
+- The chosen slip's letter, its own row of the pointer and its witnesses are cyan.
+- A review's footer is one row from 48 columns up. From 80 it names Space, if Space has a practice to open, and does so in the first second too. Below 63 it lists the arrows without saying what they do.
 - The reason is on the panel's bottom border, so that it takes no row from the script or the summary. At 48 columns it's whole while its two numbers have 11 digits between them. It's the first of these that fits, and gestures in the silences count too:
   1. Late: the first gesture in the 4 beats after the letter that would have hidden it, if made just before it. One made with the letter under the ▼ is 1 beat late. One whose key would have been ignored then doesn't count.
   2. Stale: the last earlier gesture that would have hidden it, if nobody had been bored with that one showing.
   3. Early: my last gesture before it, if made up to 8 beats later without passing a marked letter. The fewest beats are given.
   4. Otherwise it needed a fresh gesture.
-- A reason is about gestures, in the order that I made them, even within a beat. An ignored key isn't a gesture, so it's never named, and stays ignored when a reason supposes that a gesture was moved.
+- A reason is about gestures, in the order that I made them, even within a beat. An ignored key isn't a gesture, so it's never named.
 - A passage starts 30 beats before the chosen letter, perhaps in the opening silence, and ends with the 20th character after it, or with the script. The usual 12 silent beats follow. Nothing on either side of it is drawn.
-- A practice opens paused, at the performance's pace. Gestures from before the passage still hold and bore the audience, and their keys are still ignored for their 4 beats. A practice's reasons may name them, though its review doesn't show them.
+- Space in a practice's review plays the same passage again without a pause, whichever slip is chosen, if any, and even if I'd walked off. Its first beat comes one whole beat after the press, and gestures count from the press on. Any other practice opens paused.
+- A practice has the performance's pace. Gestures from before the passage still hold and bore the audience, and their keys are still ignored for their 4 beats. A practice's reasons may name them, though its review doesn't show them.
 - A practice's review has no verdict. It counts the performance's slips within the passage, which are only those so far if I'd walked off.
 - The verdict is an ovation for no slips, warm for up to a fifth of the marked letters, polite for up to half, and silence beyond that.
 - A tab is drawn as →, and a control or zero-width character as ·. A line break scrolls past as ↵.
