@@ -44,6 +44,14 @@ test "a gesture isn't early if it would have had to pass a marked letter" {
   expect reasons("baaaaaab", [(0, :eyebrow_lift)]) == ["It needed a fresh gesture."]
 }
 
+test "an ignored key stays ignored when a gesture is supposed to have been moved" {
+  expect reasons("b", [(-11, :eyebrow_lift), (-10, :eyebrow_lift)]) == ["L came 5 beats early."]
+  expect reasons("b", [(-6, :eyebrow_lift)]).is_empty()
+
+  // Had the second press stayed where it was and counted, the moved one would have been stale.
+  expect reasons("b", [(-10, :eyebrow_lift), (-6, :eyebrow_lift)]).size == 1
+}
+
 test "of two gestures on one beat, the last is the one that was pressed last" {
   expect reasons("b", [(-10, :head_turn), (-10, :eyebrow_lift)]) == ["L came 4 beats early."]
   expect reasons("b", [(-10, :eyebrow_lift), (-10, :head_turn)]) == ["J came 1 beat early."]
