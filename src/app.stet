@@ -32,6 +32,7 @@ pub fn App.show(edit self) {
 }
 
 fn App.show_screen(edit self, columns: Size) {
+  names_space = columns >= min_columns_for_space_help
   match edit @screen {
     :menu => {
       @menu.show()
@@ -44,7 +45,10 @@ fn App.show_screen(edit self, columns: Size) {
       review.show()
       has_slips = review.chosen_letter() is not none
       is_too_soon = review.is_in_first_second()
-      if has_slips and controls.is_typed('P', help: "practice") {
+      help = if names_space { "or space practice" } else { "practice" }
+      if has_slips
+          and (controls.is_typed('P', help: help)
+            or (ui.is_pressed(:char(' ')) and not is_too_soon)) {
         review.set_aside()
         @screen = practice_screen(review, @menu.pace)
       }
@@ -84,7 +88,8 @@ fn practice_screen(take original: Review, pace: Pace) -> Screen {
 
 fn is_quit_pressed() -> Bool { controls.is_typed('Q', help: "quit") }
 
-// A narrower screen names the arrows and no more, so that the footer stays on one row.
+// On a narrower screen a review's footer leaves these out, so that it stays on one row.
+const min_columns_for_space_help = 80
 const min_columns_for_arrow_help = 63
 
 fn review_footer(has_slips: Bool, columns: Size) {

@@ -519,3 +519,88 @@ test "no practice changes the performance's review, or the next practice" (
   player.press("q\r")
   expect player.screen() == review
 }
+
+// Lets the review's first second pass.
+fn Player.read(edit self) {
+  @wait(1)
+  @session.advance(3s)
+  _ = @screen()
+}
+
+fn Player.footer(edit self) -> Text { @screen().lines().last() else panic("the screen is blank") }
+
+test "Space opens the chosen slip's practice paused, and another Space starts it" {
+  var player = after_standing_still("a big map")
+  player.read()
+  player.press("{right_arrow} ")
+  player.wait(50)
+  expect player.sees("Paused") and player.beat() == -24
+  player.press(" ")
+  player.wait(24)
+  expect player.beat() == 0 and player.sees("\n{" ".repeat(27)}a big map\n")
+  player.perform([])
+  expect player.sees("Practice: 3 slips, where the performance had 3.") and player.sees("a big map")
+}
+
+test "in a performance's review, Space does just what P does" {
+  var player = after_standing_still("b\nb\nb\nb\nb\nz")
+  player.session.resize((48, 12))
+  player.read()
+  player.press("{right_arrow.repeat(each(0, 1, 4))}\x1b[B")
+  var screens = List<(Text, Text)>()
+  for key in ["p", " "] {
+    player.read()
+    player.press(key)
+    practice = player.screen()
+    player.press("q\r")
+    screens.push((practice, player.screen()))
+  }
+
+  expect screens[0].0.contains("Paused") and screens[0] == screens[1]
+}
+
+test "without slips, Space leaves a performance's review as it is, and isn't in its footer" {
+  text = each("a big map", "a big map{"\n".repeat(30)}")
+  var player = after_performing(text, [(2, :head_turn), (2, :eyebrow_lift)])
+  player.read()
+  screen = player.screen()
+  player.press(" ")
+  expect player.screen() == screen and screen.contains("0 slips")
+  expect player.footer() == "↑↓ scroll  r try again  enter menu  q quit"
+}
+
+test "Space does nothing in the menu" {
+  var player = after_standing_still("Bump")
+  player.press("\r")
+  player.read()
+  screen = player.screen()
+  player.press(" ")
+  expect player.screen() == screen and not screen.contains("space")
+}
+
+test "a Space that comes too late to pause isn't saved, and doesn't close the review" {
+  var player = after_standing_still("a big map")
+  for _ in ["after the act", "after the return from a practice"] {
+    for pause in [0ms, 500ms, 495ms] {
+      player.wait_for(pause)
+      player.press(" ")
+    }
+
+    player.wait_for(20ms)
+    expect player.sees("3 slips in 3 marked letters.")
+    player.press(" ")
+    expect player.sees("Paused")
+    player.press("q\r")
+  }
+}
+
+test "a review's footer is one row with every key, and names Space from 80 columns" {
+  var player = after_performing(script_s, [(5, :kick), (35, :kick)])
+  player.read()
+  for columns in 48..=120 {
+    player.session.resize((columns, if columns < 80 { 8 } else { 24 }))
+    arrows = if columns < 63 { "↑↓←→ " } else { "↑↓ scroll  ←→ slip  " }
+    space = if columns < 80 { "" } else { "or space " }
+    expect player.footer().trim() == "{arrows}p {space}practice  r try again  enter menu  q quit"
+  }
+}

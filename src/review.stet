@@ -100,7 +100,7 @@ pub fn Review.set_aside(edit self) {
   @pending_scroll = ui.visible_items("transcript").0
 }
 
-// Q and Esc also pause the act, so in a review's first second they're taken to be meant for that.
+// Space, Q and Esc also pause, so in a review's first second they're taken to be meant for that.
 pub fn Review.is_in_first_second(self) -> Bool {
   shown_at = @shown_at else return true
   ui.elapsed() - shown_at < 1s
