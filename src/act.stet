@@ -22,7 +22,7 @@ pub fn Act.new(take script: Frozen<Script>, pace: Pace) -> Act {
 }
 
 // A practice of the passage around this letter of the performance.
-pub fn Act.practice(performance: Performance, letter: Size, pace: Pace) -> Act {
+pub fn Act.practice(performance: Performance, letter: Size, pace: Pace, is_paused: Bool) -> Act {
   passage = Passage.around(performance.script.value, letter)
-  Act { performance: performance.rewound(passage), pace, is_paused: true, is_practice: true }
+  Act { performance: performance.rewound(passage), pace, is_paused, is_practice: true }
 }

@@ -50,7 +50,7 @@ fn App.show_screen(edit self, columns: Size) {
           and (controls.is_typed('P', help: help)
             or (ui.is_pressed(:char(' ')) and not is_too_soon)) {
         review.set_aside()
-        @screen = practice_screen(review, @menu.pace)
+        @screen = practice_screen(review, @menu.pace, is_paused: true)
       }
 
       if controls.is_typed('R', help: "try again") { @screen = :act(@menu.chosen_act()) }
@@ -68,8 +68,11 @@ fn App.show_screen(edit self, columns: Size) {
       ui.component("practice", () => review.show())
       has_slips = review.chosen_letter() is not none
       is_too_soon = review.is_in_first_second()
-      if controls.is_typed('P', help: "or r try again") or controls.is_typed('R') {
-        @screen = practice_screen(original, @menu.pace)
+      help = if names_space { "replay" } else { "" }
+      if ui.is_pressed(:char(' '), help: help) and not is_too_soon {
+        @screen = practice_screen(original, @menu.pace, is_paused: false)
+      } else if controls.is_typed('P', help: "or r try again") or controls.is_typed('R') {
+        @screen = practice_screen(original, @menu.pace, is_paused: true)
       } else if ui.is_pressed(:enter, help: "or esc back")
           or (ui.is_pressed(:escape) and not is_too_soon) {
         @screen = :review(original)
@@ -81,9 +84,9 @@ fn App.show_screen(edit self, columns: Size) {
   }
 }
 
-fn practice_screen(take original: Review, pace: Pace) -> Screen {
+fn practice_screen(take original: Review, pace: Pace, is_paused: Bool) -> Screen {
   letter = original.chosen_letter() else panic("only a slip can be practiced")
-  :practice(Act.practice(original.performance.value, letter, pace), original)
+  :practice(Act.practice(original.performance.value, letter, pace, is_paused), original)
 }
 
 fn is_quit_pressed() -> Bool { controls.is_typed('Q', help: "quit") }

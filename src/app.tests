@@ -594,13 +594,114 @@ test "a Space that comes too late to pause isn't saved, and doesn't close the re
   }
 }
 
-test "a review's footer is one row with every key, and names Space from 80 columns" {
+test "either review's footer is one row with every key, and names Space from 80 columns" {
+  var player = after_performing(script_s, [(5, :kick), (35, :kick)])
+  keys: List<(Str, Str)> = [
+    ("p practice  r try again  enter menu", "p or space practice  r try again  enter menu"),
+    ("p or r try again  enter or esc back", "space replay  p or r try again  enter or esc back"),
+  ]
+  for (narrow, wide) in keys {
+    player.read()
+    for columns in 48..=120 {
+      player.session.resize((columns, if columns < 80 { 8 } else { 24 }))
+      arrows = if columns < 63 { "↑↓←→ " } else { "↑↓ scroll  ←→ slip  " }
+      expect player.footer().trim() == "{arrows}{if columns < 80 { narrow } else { wide }}  q quit"
+    }
+
+    player.practice([(35, :kick)])
+  }
+}
+
+test "Space drills a passage without a pause, whatever the last try came to" {
   var player = after_performing(script_s, [(5, :kick), (35, :kick)])
   player.read()
-  for columns in 48..=120 {
-    player.session.resize((columns, if columns < 80 { 8 } else { 24 }))
-    arrows = if columns < 63 { "↑↓←→ " } else { "↑↓ scroll  ←→ slip  " }
-    space = if columns < 80 { "" } else { "or space " }
-    expect player.footer().trim() == "{arrows}p {space}practice  r try again  enter menu  q quit"
+  player.press(" ")
+  player.wait(20)
+  expect player.sees("Paused") and player.beat() == 10
+  player.practice([(35, :kick)], key: "")
+  expect player.sees("Practice: 2 slips, where the performance had 2.")
+  expect player.sees("─ Ada Bert    ") and player.sees("─ Ada Bert Cleo Dot Enzo Finn")
+
+  // Another slip is chosen.
+  player.read()
+  player.press(right_arrow)
+  expect player.sees("Slip 2 of 2:")
+  player.press(" ")
+  expect player.beat() == 10 and not player.sees("Paused")
+  player.wait(1)
+  expect player.beat() == 11
+  player.perform([(36, :head_turn), (58, :eyebrow_lift)])
+  expect player.sees("Practice: 0 slips, where the performance had 2.")
+
+  // There's no slip to choose.
+  player.read()
+  expect player.footer() == "↑↓ scroll  space replay  p or r try again  enter or esc back  q quit"
+  player.press(" ")
+  expect player.beat() == 10 and not player.sees("Paused")
+  player.wait(10)
+  player.press(" ")
+  expect player.beat() == 20 and player.sees("Paused")
+  player.press("q")
+  expect player.sees("You walked off before the end.")
+
+  // I walked off.
+  player.read()
+  player.press(" ")
+  expect player.beat() == 10 and not player.sees("Paused")
+  player.wait(51 + lead_out)
+  expect player.sees("Practice: 2 slips, where the performance had 2.")
+  expect player.screen().count("─ Ada Bert Cleo Dot Enzo Finn") == 2
+
+  player.read()
+  player.press("p")
+  player.wait(20)
+  expect player.beat() == 10 and player.sees("Paused")
+  player.press("q\r")
+  expect player.sees("3 slips in 3 marked letters.") and player.sees("Slip 1 of 3: K was stale.")
+}
+
+test "a replay's first beat is a whole beat after the press, and gestures count from the press" {
+  (sideways, beat) = each((left_arrow, 125ms), ("", 90ms), (right_arrow, 70ms))
+  var player = Player("Bump")
+  player.press(" q\r{sideways}\r")
+  player.wait_for(beat * (lead_in + 1))
+  player.press(" qp ")
+  player.wait_for(beat * 3 - 5ms)
+  player.press(" q")
+  player.wait_for(20ms)
+  player.session.advance(each(1s, 1037ms, 1h))
+  player.press(" j")
+  player.wait_for(beat - 5ms)
+  expect player.beat() == -30
+  expect player.act()?.performance.audience.cues.map(cue => cue.beat) == [-30]
+  player.wait_for(5ms)
+  expect player.beat() == -29
+}
+
+test "a Space that comes too late to pause a practice doesn't replay it" {
+  var player = after_standing_still("a big map")
+  player.read()
+  if each(false, true) { player.practice([]) } else { player.press("pq") }
+  review = player.screen()
+  for pause in [0ms, 500ms, 495ms] {
+    player.wait_for(pause)
+    player.press(" ")
   }
+
+  player.wait_for(20ms)
+  expect player.screen() == review
+  player.press(" ")
+  expect player.beat() == -28 and not player.sees("Paused")
+}
+
+test "each Space does one thing, even if several come at once" {
+  count = each(1..=4)
+  var player = after_standing_still("a big map")
+  player.read()
+  player.press(" ".repeat(count))
+  expect player.beat() == -28 and player.sees("Paused") == (count % 2 == 1)
+  player.press(if count % 2 == 1 { "q" } else { " q" })
+  player.read()
+  player.press(" ".repeat(count))
+  expect player.beat() == -28 and player.sees("Paused") == (count % 2 == 0)
 }
