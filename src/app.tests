@@ -705,3 +705,30 @@ test "each Space does one thing, even if several come at once" {
   player.press(" ".repeat(count))
   expect player.beat() == -28 and player.sees("Paused") == (count % 2 == 0)
 }
+
+test "the same gestures give a practice the same slips, whether Space, P or R began it" (
+  gaps: Gaps,
+  taps: Taps,
+  choice: u8,
+  practice_taps: Taps,
+) {
+  var player = Player("b" + samples.spaced_letters(gaps))
+  player.session.resize((1, 1))
+  player.perform(samples.presses(taps))
+  player.press(right_arrow.repeat(choice % 8))
+  :review(original) = player.app.screen else panic("it isn't in the review")
+  letter = original.chosen_letter() else return
+  presses = samples.presses(practice_taps).map(((beat, gesture)) => (letter + beat, gesture))
+  expected = samples.practice(original.performance.value, letter, presses)
+
+  // The first begins in the performance's review, and the rest in a practice's.
+  for keys in ["  ", " ", "p ", " ", "r "] {
+    player.read()
+    player.press(keys)
+    expect player.beat() == letter - 30 and player.act()?.is_paused == false
+    player.perform(presses)
+    :practice_review(review, _) = player.app.screen else panic("it isn't in a practice's review")
+    expect review.performance.slips == expected.slips
+    player.press(right_arrow)
+  }
+}

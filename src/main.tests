@@ -379,6 +379,44 @@ test "leaning on Esc gives a practice's review its second, and then the performa
   expect times_on_review("enter menu") is [_, returned] and returned >= 1s
 }
 
+test "leaning on Space gives a practice's review its second" (hiccups: Hiccups, lag: Gap?) {
+  run_as_written()
+  sim.set_max_delay(0ms)  // For the same reason as above.
+  (Terminal.columns, Terminal.rows) = (48, 8)
+  name_a_file("b")
+  Stdin.after(1s, "\r")
+
+  // The stalls begin as the player walks off the practice.
+  stalls = stalls_from(hiccups).map(stall => Stall { start: stall.start + 1m, end: stall.end + 1m })
+  Stdin.after(50s, " ")
+  Stdin.after(61s, "q")
+  end = (stalls.last()?.end else 61s) + 10s
+  for count in 1..(end - 61s).ms() / 100 { Stdin.after(61s + 100ms * count, " ") }
+  Stdin.after(end + 1m, "\x03")
+  expect main_with_stalls(stalls, Duration.from_ms(lag else 0)) == 130
+
+  // A Space does close it in the end. If that replay is left running, it has a review too.
+  times = times_on_review("esc back")
+  expect times.all(time => time >= 1s) and times.first() is some(first) and first < end - 61s
+}
+
+test "a replay keeps time from the press, however long the review was up" {
+  run_as_written()
+  (pace, beat) = each(("slow", 125ms), ("steady", 90ms), ("brisk", 70ms))
+  (offset, outcome) = each((0ms - 10ms, "0 slips"), (10ms, "1 slip"))
+  Env.arguments = ["--pace", pace]
+  name_a_file("Boo")
+  Stdin.after(1s, "\r")
+  Stdin.after(10s, " ")
+  Stdin.after(11s, " ")
+  Stdin.after(12s, " q")
+  pressed = 12s + each(1.1s, 3037ms, 1h)
+  Stdin.after(pressed, " ")
+  Stdin.after(pressed + beat * 31 + offset, "k")
+  Stdin.after(pressed + 10s, "q")
+  expect main() == 0 and Stdout.out.contains("Practice: {outcome}, where the performance had 1.")
+}
+
 test "a file that's blank or isn't text is refused" {
   (contents, reason) =
     each(("".bytes, "nothing to say"), (" \n".bytes, "nothing to say"), ([u8(0xff)][..], "UTF-8"))

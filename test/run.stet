@@ -52,7 +52,17 @@ fn main() {
     wait_for(terminal, edit screen, text)
   }
 
-  // The review ignores Q for its first second.
+  // A review ignores Space and Q for its first second. Open the practice, walk off and replay it.
+  for (keys, text) in [
+    (" ", "Paused"),
+    ("q", "You walked off"),
+    (" ", "Practice: 1 slip, where the performance had 1."),
+  ] {
+    _ = tasks.sleep(2s)
+    terminal.add(keys.bytes)
+    wait_for(terminal, edit screen, text)
+  }
+
   _ = tasks.sleep(2s)
   terminal.add("q".bytes)
 
