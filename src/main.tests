@@ -354,7 +354,13 @@ test "no key that pauses or walks off closes the review before it has been up fo
 
   Stdin.after(5m, "\x03")  // If it never does, this fails the test.
   expect main_with_stalls(stalls, Duration.from_ms(lag else 0)) == 0
-  expect times_on_review("try again") is [time_shown] and time_shown >= 1s
+  reviews = times_on_review("enter menu")
+  practice_reviews = times_on_review("esc back")
+  expect (reviews + practice_reviews).all(time_shown => time_shown >= 1s)
+
+  // Only Space leads to a practice, and only a practice's review leads back.
+  expect practice_reviews.size <= presses.count(press => press.key is :space)
+  expect 1 <= reviews.size <= 1 + practice_reviews.size
 }
 
 test "leaning on Esc gives a practice's review its second, and then the performance's another" (
