@@ -23,6 +23,13 @@ pub fn Act.new(take script: Frozen<Script>, pace: Pace) -> Act {
 
 // A practice of the passage around this letter of the performance.
 pub fn Act.practice(performance: Performance, letter: Size, pace: Pace, is_paused: Bool) -> Act {
+  // **Any way in.** Paused or not, it starts from the same beat, after the same gestures.
+  spec run = result.performance
+  claim run.script == performance.script and run.slips.is_empty() and run.beat() == letter - 30
+  claim run.passage.first_beat == letter - 30
+  claim run.passage.end == min(letter + 21, performance.script.length())
+  claim run.audience.cues == performance.audience.cues_before(letter - 30)
+
   passage = Passage.around(performance.script.value, letter)
   Act { performance: performance.rewound(passage), pace, is_paused, is_practice: true }
 }
