@@ -1,7 +1,7 @@
 # Notes
 
 ## Open questions
-- Should Space work in a review's first second, as P does? Space also pauses, so one that came just too late for that would close the review, against rule 7. For now it waits out that second with Q and Esc, also when I return from a practice. P and R work at once.
+None.
 
 ## Rules that must always hold
 1. **Fair slips.** I get a slip exactly when I speak a marked letter while someone is watching me, and its witnesses are exactly the people who were watching.
@@ -37,7 +37,7 @@
 - The review has the whole account on a screen of 22 by 8 or more. On a short one its summary is cut, so that three rows are left for the script.
 - A row above a line of the review shows J, K or L over the character that was next to be spoken, or + for several. A line break's place is just after its line. Ignored keys aren't shown, nor are gestures in the silence around the script or the passage. A line without gestures gets no row.
 - A review opens with its first slip chosen. → and ← stop at the ends. Without slips they do nothing, and nor do P and Space in a performance's review.
-- Choosing a slip, or returning from a practice, leaves the review where it was if the slip is in view, and otherwise scrolls to the slip's line. If its letter and its witnesses are too far apart for the panel, the letter is shown. Resizing doesn't scroll to it.
+- Choosing a slip, or returning from a practice, leaves the review where it was if the slip is in view, and otherwise scrolls to the slip's line. A slip is in view if its letter and its witnesses are, and its line's row of gestures too, where the panel has room for that. If its letter and its witnesses are too far apart for the panel, the letter is shown. Resizing doesn't scroll to it.
 - The chosen slip's letter, its own row of the pointer and its witnesses are cyan.
 - A review's footer is one row from 48 columns up. From 80 it names Space, if Space has a practice to open, and does so in the first second too. Below 63 it lists the arrows without saying what they do.
 - The reason is on the panel's bottom border, so that it takes no row from the script or the summary. At 48 columns it's whole while its two numbers have 11 digits between them. It's the first of these that fits, and gestures in the silences count too:
