@@ -423,6 +423,45 @@ test "a replay keeps time from the press, however long the review was up" {
   expect main() == 0 and Stdout.out.contains("Practice: {outcome}, where the performance had 1.")
 }
 
+// Runs the game until Ctrl-C is pressed at `end`. Returns each screen that it drew, and when.
+fn screens_until(end: Duration) -> List<(Duration, Text)> {
+  started = Clock.monotonic()
+  Stdin.after(end, "\x03")
+  expect main_with_stalls([]) == 130 and Clock.monotonic() - started >= end
+  var pane = tui.Pane.new(Terminal.columns, Terminal.rows, 0), screens = List<(Duration, Text)>()
+  for at, call in Stdout.write_unbuffered.calls {
+    _ = pane.push(call.args.data)
+    screens.push((Taken.times[at] - started, pane.frame(0).text()))
+  }
+
+  screens
+}
+
+fn screen_at(screens: [(Duration, Text)], time: Duration) -> Text {
+  screens.last_where(screen => screen.0 <= time)?.1 else panic("nothing has been drawn yet")
+}
+
+test "Alt and a key leaves either review as it was, and Esc alone closes it" {
+  run_as_written()
+  name_a_file("a big map")
+  (practice, heading, next) = each(
+    ("", "3 slips in 3 marked", "Tonight's bill"),
+    ("p ", "Practice: 3", "3 slips in 3 marked"),
+  )
+  Stdin.after(1s, "\r")
+  if practice != "" { Stdin.after(10s, practice) }
+  for at, key in ["f", "b", "\x1b[C", "q", "r", "\r", "\x1b"] {
+    Stdin.after(21s + 1s * at, "\x1b{key}")
+  }
+
+  Stdin.after(30s, "\x1b")
+  screens = screens_until(40s)
+  review = screen_at(screens, 20s)
+  expect review.contains(heading) and review.contains("Slip 1 of 3: It needed a fresh gesture.")
+  for second in 21..30 { expect screen_at(screens, 1s * second + 500ms) == review }
+  expect screen_at(screens, 31s).contains(next)
+}
+
 test "a file that's blank or isn't text is refused" {
   (contents, reason) =
     each(("".bytes, "nothing to say"), (" \n".bytes, "nothing to say"), ([u8(0xff)][..], "UTF-8"))
