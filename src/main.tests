@@ -462,6 +462,80 @@ test "Alt and a key leaves either review as it was, and Esc alone closes it" {
   expect screen_at(screens, 31s).contains(next)
 }
 
+// What a terminal sends for the arrows, Home, End, Page Down, Shift-Tab, F1 and the keypad's 5,
+// which the parser has no name for, and for two keys that aren't ASCII.
+const long_keys: List<Text> = [
+  "\x1b[A", "\x1b[B", "\x1b[C", "\x1b[D", "\x1bOC", "\x1b[H", "\x1b[F", "\x1b[6~", "\x1b[Z",
+  "\x1bOP", "\x1b[E", "é", "人",
+]
+
+const all_keys: List<Text> = List.filled_by(128, code => "{Char(u8(code))}") + long_keys
+
+// The keys that mean something to the game or to the parser are drawn more often.
+const telling_keys: List<Text> = ["\x1b", "\r", " ", "q", "r", "P", "[", "O", "\x03"] + long_keys
+
+type AltDelay = Int where 0 <= it < 50
+data AltKey { gap: Gap, delay: AltDelay?, is_telling: Bool, key: u8 }
+type AltKeys = List<AltKey> where it.size <= 12
+
+fn send_after_escape(time: Duration, key: Str, delay: Duration) {
+  if delay == 0ms {
+    Stdin.after(time, "\x1b{key}")
+  } else {
+    Stdin.after(time, "\x1b")
+    Stdin.after(time + delay, key)
+  }
+}
+
+type OffStage = menu | review | practice_review
+
+fn go_to(screen: OffStage) {
+  if screen is not :menu { Stdin.after(1s, "\r") }
+  if screen is :practice_review { Stdin.after(10s, "p ") }
+}
+
+test "off stage, Esc and any key within 50 ms do nothing, and the next key works" (
+  off_stage: OffStage,
+  alts: AltKeys,
+) {
+  run_as_written()
+  sim.set_max_delay(0ms)  // The time between two keys is what's tested.
+  (Terminal.columns, Terminal.rows) = (48, 8)
+  name_a_file("a big map")
+  go_to(off_stage)
+  var time = 30s
+  for alt in alts {
+    keys = if alt.is_telling { telling_keys } else { all_keys }
+    (gap, delay) = (Duration.from_ms(alt.gap), Duration.from_ms(alt.delay else 0))
+    send_after_escape(time + gap, keys[alt.key % keys.size], delay)
+    time += gap + delay
+  }
+
+  Stdin.after(time + 100ms, "\x1b[B")
+  screens = screens_until(time + 2s)
+  before = screen_at(screens, 29s)
+  expect screens.all(((drawn, screen)) => not (29s < drawn < time + 100ms) or screen == before)
+  expect screen_at(screens, time + 110ms) != before
+}
+
+test "on stage, Esc pauses and carries on, whatever key follows it and however soon" {
+  run_as_written()
+  sim.set_max_delay(0ms)  // As above.
+  (Terminal.columns, Terminal.rows) = (48, 8)
+  name_a_file("b")
+  Stdin.after(1s, "\r")
+  if each(false, true) { Stdin.after(10s, "p ") } else { Stdin.after(10s, "r") }
+
+  // The rest would go on to pause, carry on, leave or suspend by themselves.
+  keys = all_keys.filter(key => key is not "\x1b" | " " | "q" | "Q" | "\x03" | "\x1a")
+  key = keys[each(0..keys.size)]
+  delay = each(0ms, 49ms)
+  for time in [10.2s, 10.4s] { send_after_escape(time, key, delay) }
+  screens = screens_until(10.6s)
+  expect screen_at(screens, 10.35s).contains("Paused")
+  expect screen_at(screens, 10.55s).contains("Press J, K or L")
+}
+
 test "a file that's blank or isn't text is refused" {
   (contents, reason) =
     each(("".bytes, "nothing to say"), (" \n".bytes, "nothing to say"), ([u8(0xff)][..], "UTF-8"))
