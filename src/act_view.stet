@@ -43,7 +43,7 @@ fn play(edit act: Act) -> Bool {
   }
 
   if ui.is_pressed(:char(' '), help: "pause or leave")
-      or ui.is_pressed(:escape)
+      or is_escape_pressed()
       or controls.is_typed('Q') {
     act.is_paused = true
   }
@@ -56,8 +56,15 @@ fn play(edit act: Act) -> Bool {
 }
 
 fn wait(edit act: Act) -> Bool {
-  if ui.is_pressed(:char(' '), help: "carry on") or ui.is_pressed(:escape) { act.is_paused = false }
+  if ui.is_pressed(:char(' '), help: "carry on") or is_escape_pressed() { act.is_paused = false }
   controls.is_typed('Q', help: "walk off")
+}
+
+// Even without `uses_alt`, term_ui reads Esc with [ or O close behind it as one key.
+fn is_escape_pressed() -> Bool {
+  ui.is_pressed(:escape)
+    or ui.is_pressed(:char('['), mods: :alt)
+    or ui.is_pressed(:char('O'), mods: :alt)
 }
 
 fn heading(act: Act) {

@@ -2,6 +2,7 @@
 import extra/term_ui as ui
 import ./act { Act, Pace }
 import ./act_view
+import ./alt
 import ./controls
 import ./look
 import ./menu { Menu }
@@ -25,6 +26,8 @@ const max_columns = 100
 const max_rows = 28
 
 pub fn App.show(edit self) {
+  // On stage, Esc has to pause however soon another key follows it.
+  if @screen is not :act(_) | :practice(_, _) { alt.ignore_pairs() }
   ui.with_size((columns, rows) => {
     margins: (Size, Size) = (max(columns - max_columns, 0) / 2, max(rows - max_rows, 0) / 2)
     ui.column(padding: margins, () => @show_screen(columns))

@@ -8,6 +8,7 @@ import terminal
 import unicode
 import extra/term_ui as ui
 import ./act { Pace }
+import ./alt
 import ./app { App }
 import ./menu { Menu }
 import ./repertoire
@@ -48,7 +49,7 @@ fn load(file: cli.File, title: Str) -> Script {
 fn run_on_screen(edit app: App) -> ui.Ending {
   options = ui.Options { uses_mouse: false, uses_alt: false }
   (ending, received) = terminal.full_screen(time_to_stop, screen => {
-    with ScreenIo = screen.io(), ScreenIo = stall.Detector {} {
+    with ScreenIo = screen.io(), ScreenIo = stall.Detector {}, ScreenIo = alt.Detector {} {
       ui.run(edit app, options, (edit draft, edit provider) => with ui.View = edit provider {
         draft.show()
       })

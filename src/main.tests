@@ -424,10 +424,10 @@ test "a replay keeps time from the press, however long the review was up" {
 }
 
 // Runs the game until Ctrl-C is pressed at `end`. Returns each screen that it drew, and when.
-fn screens_until(end: Duration) -> List<(Duration, Text)> {
+fn screens_until(end: Duration, take stalls: List<Stall> = []) -> List<(Duration, Text)> {
   started = Clock.monotonic()
   Stdin.after(end, "\x03")
-  expect main_with_stalls([]) == 130 and Clock.monotonic() - started >= end
+  expect main_with_stalls(stalls) == 130 and Clock.monotonic() - started >= end
   var pane = tui.Pane.new(Terminal.columns, Terminal.rows, 0), screens = List<(Duration, Text)>()
   for at, call in Stdout.write_unbuffered.calls {
     _ = pane.push(call.args.data)
@@ -534,6 +534,41 @@ test "on stage, Esc pauses and carries on, whatever key follows it and however s
   screens = screens_until(10.6s)
   expect screen_at(screens, 10.35s).contains("Paused")
   expect screen_at(screens, 10.55s).contains("Press J, K or L")
+}
+
+test "Esc is Alt only for 50 ms" {
+  run_as_written()
+  sim.set_max_delay(0ms)  // As above.
+  name_a_file("a big map")
+  go_to(:review)
+  (delay, screen) = each((49ms, "3 slips in 3 marked letters."), (51ms, "Slips: 0"))
+  send_after_escape(20s, "\r", delay)
+  expect screen_at(screens_until(22s), 21s).contains(screen)
+}
+
+test "a slow frame between reading an Esc and acting on it doesn't change what it is" {
+  run_as_written()
+  name_a_file("a big map")
+  go_to(:review)
+  (keys, screen) = each(("\x1b", "Tonight's bill"), ("\x1b\x1b", "Slip 2"), ("\x1bP", "Slip 2"))
+  Stdin.after(20s, "\x1b[C{keys}")
+  screens = screens_until(30s, [Stall { start: 19s, end: 20s + each(100ms, 3s) }])
+  expect screen_at(screens, 29s).contains(screen)
+}
+
+test "on stage, the key behind an Esc is a key of its own" {
+  run_as_written()
+  name_a_file("Boo")
+  Stdin.after(1s, "\r")
+  (first, second, outcome) = each(
+    ("\x1bj", "\x1b", "1 slip in 1"),
+    ("\x1b", "\x1bj", "0 slips in 1"),
+    ("\x1b\x1bj", "x", "0 slips in 1"),
+    ("\x1bq", "x", "You walked off"),
+  )
+  Stdin.after(1s + 90ms * 25, first)
+  Stdin.after(10s, second)
+  expect screen_at(screens_until(21s), 20s).contains(outcome)
 }
 
 test "a file that's blank or isn't text is refused" {
