@@ -732,3 +732,30 @@ test "the same gestures give a practice the same slips, whether Space, P or R be
     player.press(right_arrow)
   }
 }
+
+test "a double Enter doesn't close the review that I've returned to" {
+  var player = after_standing_still("a big map")
+  player.read()
+  player.practice([])
+  player.read()
+  player.press(each("\r", "\x1b"))
+  for pause in [150ms, 650ms] {
+    player.wait_for(pause)
+    player.press("\r")
+    expect player.sees("3 slips in 3 marked letters.")
+  }
+
+  // An ignored Enter isn't saved, and doesn't start the second again.
+  player.wait_for(each(215ms, 2s))
+  expect player.sees("3 slips in 3 marked letters.")
+  player.press("\r")
+  expect player.sees("Tonight's bill")
+}
+
+test "Enter works at once in a new review, even after a return to the last one" {
+  var player = after_standing_still("a big map")
+  player.press("pq\r")
+  expect player.sees("3 slips in 3 marked letters.")
+  player.press("r q\r")
+  expect player.sees("Tonight's bill")
+}
