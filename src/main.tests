@@ -474,6 +474,11 @@ const all_keys: List<Text> = List.filled_by(128, code => "{Char(u8(code))}") + l
 // The keys that mean something to the game or to the parser are drawn more often.
 const telling_keys: List<Text> = ["\x1b", "\r", " ", "q", "r", "P", "[", "O", "\x03"] + long_keys
 
+fn key_from(choice: u8, is_telling: Bool) -> Text {
+  keys = if is_telling { telling_keys } else { all_keys }
+  keys[choice % keys.size]
+}
+
 type AltDelay = Int where 0 <= it < 50
 data AltKey { gap: Gap, delay: AltDelay?, is_telling: Bool, key: u8 }
 type AltKeys = List<AltKey> where it.size <= 12
@@ -505,9 +510,8 @@ test "off stage, Esc and any key within 50 ms do nothing, and the next key works
   go_to(off_stage)
   var time = 30s
   for alt in alts {
-    keys = if alt.is_telling { telling_keys } else { all_keys }
     (gap, delay) = (Duration.from_ms(alt.gap), Duration.from_ms(alt.delay else 0))
-    send_after_escape(time + gap, keys[alt.key % keys.size], delay)
+    send_after_escape(time + gap, key_from(alt.key, alt.is_telling), delay)
     time += gap + delay
   }
 
@@ -569,6 +573,38 @@ test "on stage, the key behind an Esc is a key of its own" {
   Stdin.after(1s + 90ms * 25, first)
   Stdin.after(10s, second)
   expect screen_at(screens_until(21s), 20s).contains(outcome)
+}
+
+data StrayKey { gap: Gap, is_telling: Bool, key: u8 }
+type StrayKeys = List<StrayKey> where it.size <= 12
+
+test "only P, R and Ctrl-C can leave the performance's review within a second of my return" (
+  returns_by_escape: Bool,
+  strays: StrayKeys,
+  hiccups: Hiccups,
+  lag: Gap?,
+) {
+  run_as_written()
+  sim.set_max_delay(0ms)  // As above.
+  (Terminal.columns, Terminal.rows) = (48, 8)
+  name_a_file("b")
+  Stdin.after(1s, "\r")
+  Stdin.after(50s, "pq")
+  Stdin.after(61s - 60ms, if returns_by_escape { "\x1b" } else { "\r" })
+
+  // The stalls and the keys begin just after the return. The last is always Enter.
+  stalls = stalls_from(hiccups).map(stall => Stall { start: stall.start + 1m, end: stall.end + 1m })
+  var time = 61s
+  for stray in strays {
+    time += Duration.from_ms(stray.gap)
+    key = key_from(stray.key, stray.is_telling)
+    if key is not "p" | "P" | "r" | "R" | "\x03" | "\x1a" { Stdin.after(time, key) }
+  }
+
+  Stdin.after(time, "\r")
+  Stdin.after(5m, "\x03")
+  _ = main_with_stalls(stalls, Duration.from_ms(lag else 0))
+  expect times_on_review("enter menu") is [_, returned, ..] and returned >= 1s
 }
 
 test "a file that's blank or isn't text is refused" {
