@@ -17,7 +17,7 @@ None.
 11. **True reasons.** Had I put right just what a reason names, that letter wouldn't have slipped.
 12. **Any way in.** With the same gestures on the same beats, a practice has the same slips and witnesses whether Space, P or R began it.
 13. **One press, one thing.** One press of Space does one thing. The press that opens a practice doesn't also start it or pause it.
-14. **No slip of the finger.** Alt and a key never closes my performance's review.
+14. **No slip of the finger.** Alt and a key never closes my performance's review. Nor does Enter or Esc within a second of my return from a practice.
 
 ## Other rules
 - Every character takes one beat, including a space, a punctuation mark or a line break. A letter with its accents is one character.
@@ -32,7 +32,7 @@ None.
 - While the terminal takes no output, the script waits. Keys aren't lost, but may not be answered until it takes output again. Missed beats are never made up for.
 - The script doesn't wait for output that's only buffered, and the terminal isn't asked to confirm frames. So about 30 characters on Linux, and perhaps many more on a remote connection, can be spoken unseen and slip.
 - Walking off before the last character earns no verdict. The review shows the slips so far, and dims what wasn't said. Leaving in the silence after it only skips the wait.
-- Space, Q and Esc do nothing in the first second of either review, also when I return to one from a practice. They aren't saved for later, and don't start the second again. The other keys work at once, and the review never asks before it closes.
+- Space, Q and Esc do nothing in the first second of either review, also when I return to one from a practice. On that return, Enter waits with them. They aren't saved for later, and don't start the second again. The other keys work at once, and the review never asks before it closes.
 - The key behind an Esc may be any key, so off stage two Escs within 50 ms do nothing, and nor do Esc and Ctrl-C. On stage that key works as usual. Anywhere, Esc, then [ or O, then a third key within 50 ms is read as one special key, such as an arrow.
 - That second begins when the terminal has taken the review's first frame, so a long script or a frozen screen doesn't use it up. A frame that's only buffered counts as taken.
 - A short screen gives up the stage, and below 14 rows the seats. Below 58 columns the names on the stage may be cut off.

@@ -48,6 +48,9 @@ fn App.show_screen(edit self, columns: Size) {
       review.show()
       has_slips = review.chosen_letter() is not none
       is_too_soon = review.is_in_first_second()
+
+      // Enter also returns from a practice, so a second one is taken to be meant for that.
+      is_enter_too_soon = is_too_soon and review.was_set_aside
       help = if names_space { "or space practice" } else { "practice" }
       if has_slips
           and (controls.is_typed('P', help: help)
@@ -57,7 +60,7 @@ fn App.show_screen(edit self, columns: Size) {
       }
 
       if controls.is_typed('R', help: "try again") { @screen = :act(@menu.chosen_act()) }
-      if ui.is_pressed(:enter, help: "menu") { @screen = :menu }
+      if ui.is_pressed(:enter, help: "menu") and not is_enter_too_soon { @screen = :menu }
       if ui.is_pressed(:escape) and not is_too_soon { @screen = :menu }
       if is_quit_pressed() and not is_too_soon { ui.quit() }
       review_footer(has_slips, columns)

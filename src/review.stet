@@ -37,6 +37,8 @@ pub type Review {
   wrapping: Wrapping? = none,
   // When it reached the screen, by `ui.elapsed`.
   shown_at: Duration? = none,
+  // Whether it has made way for a practice.
+  pub readonly was_set_aside: Bool = false,
 }
   // The wrapping that's kept has all of this passage.
   claim if @wrapping is some(wrapping) {
@@ -97,6 +99,7 @@ fn Review.move_choice(edit self, step: Int) {
 // When it's next shown, it has a new first second, and scrolls back to where it was.
 pub fn Review.set_aside(edit self) {
   @shown_at = none
+  @was_set_aside = true
   @pending_scroll = ui.visible_items("transcript").0
 }
 
