@@ -759,3 +759,21 @@ test "Enter works at once in a new review, even after a return to the last one" 
   player.press("r q\r")
   expect player.sees("Tonight's bill")
 }
+
+// Its marked letters are 0, 11, 13, 15, 17 and 18.
+const script_t: Text = "bxxxxxxxxxxmop bump" + "x".repeat(30)
+
+test "a practice isn't compared with letters that I never spoke" {
+  (next, heading) = each(
+    (5, "Practice: 6 slips. The performance ended early."),
+    (18, "Practice: 6 slips. The performance ended early."),
+    (19, "Practice: 6 slips, where the performance had 6."),
+  )
+  var player = Player(script_t)
+  player.perform([], end: next)
+  player.press(" q")
+  player.read()
+  player.practice([])
+  player.session.resize(each((80, 24), (48, 8)))
+  expect player.sees(heading)
+}
