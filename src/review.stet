@@ -51,6 +51,13 @@ pub fn Review.new(take performance: Performance) -> Review {
 }
 
 pub fn Review.of_practice(take practice: Performance, performance: Performance) -> Review {
+  // **A fair comparison.** There's a count to beat exactly when the performance spoke every marked
+  // letter of the passage.
+  spec passage = (old practice).passage
+  claim (result.slips_to_beat is not none) == every at in passage.start()..passage.end {
+    if performance.script.is_marked(at) { at < performance.beat() }
+  }
+
   slips = performance.slips_in(practice.passage.start(), practice.passage.end)
   Review { ..Review(practice), slips_to_beat: slips.size }
 }
