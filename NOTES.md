@@ -18,6 +18,7 @@ None.
 12. **Any way in.** With the same gestures on the same beats, a practice has the same slips and witnesses whether Space, P or R began it.
 13. **One press, one thing.** One press of Space does one thing. The press that opens a practice doesn't also start it or pause it.
 14. **No slip of the finger.** Alt and a key never closes my performance's review. Nor does Enter or Esc within a second of my return from a practice.
+15. **A fair comparison.** A practice is only compared with a performance that spoke every marked letter of its passage.
 
 ## Other rules
 - Every character takes one beat, including a space, a punctuation mark or a line break. A letter with its accents is one character.
@@ -51,7 +52,7 @@ None.
 - A passage starts 30 beats before the chosen letter, perhaps in the opening silence, and ends with the 20th character after it, or with the script. The usual 12 silent beats follow. Nothing on either side of it is drawn.
 - Space in a practice's review plays the same passage again without a pause, whichever slip is chosen, if any, and even if I'd walked off. Its first beat comes one whole beat after the press, and gestures count from the press on. Any other practice opens paused.
 - A practice has the performance's pace. Gestures from before the passage still hold and bore the audience, and their keys are still ignored for their 4 beats. A practice's reasons may name them, though its review doesn't show them.
-- A practice's review has no verdict. It counts the performance's slips within the passage, which are only those so far if I'd walked off.
+- A practice's review has no verdict. It counts the performance's slips within the passage, even if I'd walked off, so long as only unmarked characters of the passage were left. If I walk off the practice, it just says that.
 - The verdict is an ovation for no slips, warm for up to a fifth of the marked letters, polite for up to half, and silence beyond that.
 - A tab is drawn as →, and a control or zero-width character as ·. A line break scrolls past as ↵.
 - A character that's shown with a · for what can't be drawn (README.md has the limit) still takes one beat, and is marked by what I wrote. Its slip's pointer runs to the character, and not to the ·.

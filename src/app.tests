@@ -410,7 +410,7 @@ test "a practice goes on past where I walked off, and can be walked off too" {
   player.press(" qp")
   expect player.beat() == -28
   player.practice([], key: "")
-  expect player.sees("Practice: 3 slips, where the performance had 1.") and player.sees("a big map")
+  expect player.sees("Practice: 3 slips. The performance ended early.") and player.sees("a big map")
   player.press("rq")
   expect player.sees("You walked off before the end.") and not player.sees("Practice:")
 

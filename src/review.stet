@@ -4,6 +4,7 @@ import extra/term_ui as ui
 import extra/tui { Run }
 import ./audience { is_drawn }
 import ./look
+import ./passage { Passage }
 import ./performance { Performance }
 import ./reason { Reason }
 import ./script { covers }
@@ -26,10 +27,21 @@ fn Choice.new(performance: Performance, index: Size) -> Choice {
   Choice { index, at, reason: reason.for_slip(performance, at) }
 }
 
+// What a practice is set against: the performance's slips in the same passage, unless that ended
+// with a marked letter of the passage still unspoken.
+type Comparison = slips(Size) | ended_early
+
+fn Comparison.heading(self, slip_count: Str) -> Text {
+  match self {
+    :slips(count) => "Practice: {slip_count}, where the performance had {count}."
+    :ended_early => "Practice: {slip_count}. The performance ended early."
+  }
+}
+
 pub type Review {
   pub readonly performance: Frozen<Performance>,
-  // For a practice, how many slips the performance had in the same passage.
-  slips_to_beat: Size? = none,
+  // Only a practice has one.
+  comparison: Comparison? = none,
   // There's none if there are no slips.
   choice: Choice?,
   // The row to scroll to, unless that wouldn't show the chosen slip.
@@ -54,12 +66,22 @@ pub fn Review.of_practice(take practice: Performance, performance: Performance) 
   // **A fair comparison.** There's a count to beat exactly when the performance spoke every marked
   // letter of the passage.
   spec passage = (old practice).passage
-  claim (result.slips_to_beat is not none) == every at in passage.start()..passage.end {
+  claim (result.comparison is some(:slips(_))) == every at in passage.start()..passage.end {
     if performance.script.is_marked(at) { at < performance.beat() }
   }
 
-  slips = performance.slips_in(practice.passage.start(), practice.passage.end)
-  Review { ..Review(practice), slips_to_beat: slips.size }
+  claim result.comparison is not none
+
+  comparison = compare(performance, practice.passage)
+  Review { ..Review(practice), comparison }
+}
+
+fn compare(performance: Performance, passage: Passage) -> Comparison {
+  for at in max(passage.start(), performance.beat())..passage.end {
+    if performance.script.is_marked(at) { return :ended_early }
+  }
+
+  :slips(performance.slips_in(passage.start(), passage.end).size)
 }
 
 // The glyph of the chosen slip.
@@ -83,14 +105,10 @@ pub fn Review.show(edit self) {
   ui.with_size((columns, rows) => {
     // On a short screen the summary is cut, so that it can't crowd out the script.
     height: ui.Length = :at_most(max(rows - min_panel_rows, 0))
-    margin: Size = if @slips_to_beat is not none and columns < min_columns_for_margin {
-      0
-    } else {
-      2
-    }
+    margin: Size = if @comparison is not none and columns < min_columns_for_margin { 0 } else { 2 }
 
     ui.column(height: height, padding: (margin, 0), () => {
-      summary(@performance.value, @slips_to_beat, max(columns - 2 * margin, 0))
+      summary(@performance.value, @comparison, max(columns - 2 * margin, 0))
     })
 
     @show_transcript()
@@ -182,17 +200,17 @@ fn Review.wrap(edit self, layout: Layout) -> Wrapping {
   wrapping
 }
 
-fn summary(performance: Performance, slips_to_beat: Size?, columns: Size) {
+fn summary(performance: Performance, comparison: Comparison?, columns: Size) {
   slips = performance.slips
   slip_count = slips.size.with_noun("slip", "slips")
   marked = performance.script.marked_count
   if performance.spoken() < performance.passage.length() {
     ui.text("You walked off before the end.", style: look.exposed)
     ui.text("{slip_count} so far. What you didn't say is dimmed.")
-  } else if slips_to_beat is some(count) {
+  } else if comparison is some(against) {
     // It's given a row at a time, so that a short screen cuts the tally and not this.
     style = if slips.is_empty() { look.safe } else { look.exposed }
-    heading = Run { text: "Practice: {slip_count}, where the performance had {count}.", style }
+    heading = Run { text: against.heading(slip_count), style }
     for row in tui.wrap([heading], columns) { ui.styled_text(row, wraps: false) }
   } else {
     earned = verdict(performance) else panic("a performance is the whole script")
