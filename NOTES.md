@@ -60,5 +60,5 @@ None.
 - A script is titled with its file's name, wherever it's named. Files that share a name each get the fewest of their folders, as typed and counting from the right, that tell it from the others, or all that was typed if no fewer do.
 - Paths are compared as typed. So the same path given twice isn't another file, but ./act.txt and act.txt are two. A doubled slash isn't a folder.
 - A title that's too long for its place ends in …, as it does beyond 24 columns during the act.
-- A file's byte-order mark isn't part of its script. A file that's blank, unreadable or not UTF-8 is refused with exit code 1, before the game starts.
+- A file's byte-order mark isn't part of its script. A file that's blank, unreadable, not UTF-8 or over 25 MB is refused with exit code 1, before the game starts. One that's too large isn't read to its end, and the message names it and says "25 MB".
 - If standard input isn't the terminal, the game refuses to start with exit code 1, even if the script is in a file. It says that keys are read from there, and that a script has to come from a file.

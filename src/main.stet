@@ -27,6 +27,9 @@ Options is cli.Cli { files as "FILE", pace as "--pace" }
 // How long the program has to finish after a signal such as SIGTERM.
 const time_to_stop = 5s
 
+// The limit for each file, with its byte-order mark.
+const max_megabytes = 25
+
 type LoadFailure { message: LogLine }
 
 fn load_all(files: [cli.File]) -> List<Script> {
@@ -35,7 +38,13 @@ fn load_all(files: [cli.File]) -> List<Script> {
 }
 
 fn load(file: cli.File, title: Str) -> Script {
-  contents = io.read_text(file.path()) catch e { fail LoadFailure { message: "{e}" } }
+  contents = io.read_text(file.path(), max_bytes: max_megabytes * 1_000_000) catch e {
+    if e.reason is :too_large {
+      fail LoadFailure { message: "{file}: a script can't be more than {max_megabytes} MB" }
+    }
+
+    fail LoadFailure { message: "{e}" }
+  }
 
   // A byte-order mark belongs to the encoding, and not to the script.
   text = contents.trim_prefix("\u{feff}")
