@@ -777,3 +777,63 @@ test "a practice isn't compared with letters that I never spoke" {
   player.session.resize(each((80, 24), (48, 8)))
   expect player.sees(heading)
 }
+
+const down_arrow = "\x1b[B"
+
+const script_n: Text =
+  List.filled_by(300, at => "Line {at + 1} is a sentence that runs to forty.").join("\n")
+
+// The text of each row in the panel, at this size.
+fn Player.page_at(edit self, size: (Int, Int)) -> List<Text> {
+  @session.resize(size)
+  rows = @screen().lines().filter(line => line.starts_with("│"))
+  rows.map(row => copy row.replace("│", "").replace("┃", "").replace("█", "").trim())
+}
+
+test "resizing keeps the line at the top of a review" {
+  var player = Player(script_n)
+  player.press(" q")
+  player.read()
+  player.press(down_arrow.repeat(149))
+  expect player.page_at((80, 24))[0] == "Line 150 is a sentence that runs to forty."
+  expect player.page_at((70, 24))[0] == "Line 150 is a sentence that runs"
+  for size in [(60, 24), (48, 8), (80, 24)] {
+    expect player.page_at(size)[0].starts_with("Line 150")
+  }
+}
+
+test "resizing again keeps to the same character, unless a key came between" {
+  var player = Player(script_n)
+  player.session.resize((70, 24))
+  player.press(" q")
+  player.read()
+  player.press(down_arrow.repeat(299))
+  rows: List<Text> = [
+    "Line 150 is a sentence that runs",
+    "to forty.",
+    "Line 151 is a sentence that runs",
+  ]
+  expect player.page_at((70, 24))[..2] == rows[1..]
+  expect player.page_at((80, 24))[0] == "Line 150 is a sentence that runs to forty."
+  expect player.page_at((70, 24))[..2] == rows[1..]
+
+  _ = player.page_at((80, 24))
+  player.press(each("x", "{down_arrow}\x1b[A"))
+  expect player.page_at((70, 24))[..3] == rows
+}
+
+test "a resize during a practice keeps my place, unless the chosen slip is then out of view" {
+  (line, top) = each((22, "Line 20 is a sentence that runs"), (32, "b"))
+  lines = script_n.lines()
+  var player = Player("{lines[..line].join("\n")}\nb\n{lines[line..].join("\n")}")
+  player.session.resize((1, 1))
+  player.wait(lead_in + 43 * line)
+  player.press(" q")
+  _ = player.page_at((80, 24))
+  player.press("\x1b[H{down_arrow.repeat(19)}")
+  expect player.page_at((80, 24))[0].starts_with("Line 20 ") and player.page_at((80, 24)).has("b")
+  player.press("p")
+  player.session.resize((70, 24))
+  player.press("q\r")
+  expect player.page_at((70, 24))[0] == top
+}
