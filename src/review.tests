@@ -351,3 +351,154 @@ test "the longest reason is whole at 48 columns, up to the 99,999th slip" {
     .text()
     .contains("Slip 99999 of 100000: It needed a fresh gesture.")
 }
+
+// A plain model of where a review is scrolled to. `top` is the row that's wanted at the top, which
+// may be further on than the end allows.
+type Reader {
+  performance: Performance,
+  layout: Layout,
+  place: Size,
+  top: Size = 0,
+  chosen: Size = 0,
+}
+
+// For each row of the whole page, the glyph at which its line starts.
+fn Reader.line_starts(self) -> List<Size> {
+  var starts = List<Size>(), start = @performance.passage.start()
+  for end in transcript.line_ends(@performance.script.value, @performance.passage, @layout) {
+    starts.grow_by(transcript.rows(@performance, start, end, @layout).size, start)
+    start = end
+  }
+
+  starts
+}
+
+// The first row of the line that holds this glyph.
+fn Reader.row_of(self, at: Size) -> Size {
+  starts = @line_starts()
+  starts.find(starts.last_where(start => start <= at) else panic("it's on a line"))
+    else panic("it's there")
+}
+
+fn Reader.shown_top(self, height: Size) -> Size { min(@top, max(@line_starts().size - height, 0)) }
+
+fn Reader.scroll(edit self, rows: Int, height: Size) {
+  @top = max(@shown_top(height) + rows, 0)
+  @top = @shown_top(height)
+  @place = @line_starts()[@top]
+}
+
+// The whole page, as a screen that's tall enough shows it.
+fn Reader.page(self, columns: Size) -> List<List<Cell>> {
+  var review = Review(@performance), session = ui.Session.new((columns, @line_starts().size + 50))
+  if not @performance.slips.is_empty() { review.choice = Choice(@performance, @chosen) }
+  if @performance.passage != Passage.whole(@performance.script.value) {
+    review.comparison = :ended_early
+  }
+
+  page(review.draw(edit session))
+}
+
+// Goes to the chosen slip's line, unless all from there to the slip's witnesses is in view.
+fn Reader.find_choice(edit self, rows: [List<Cell>], height: Size) {
+  letter = rows.find_where(row => row.any(cell => shade(cell.style) == :chosen)) else return
+  witnesses = rows.find_where(
+    row => row.any(cell => cell.text == "└" and cell.style.color == :cyan)
+  ) else panic("it has a pointer")
+  first = if witnesses + 1 - letter == height {
+    letter
+  } else {
+    @row_of(@performance.slips[@chosen].at)
+  }
+
+  top = @shown_top(height)
+  if not (top <= first and witnesses < top + height) { @scroll(first - top, height) }
+}
+
+// These are short, so that most pages don't fit.
+type FewRows = Size where 8 <= it <= 18
+type Distance = Int where -12 <= it <= 30
+
+type Action =
+  | resize(Columns, FewRows)
+  | change_height(FewRows)
+  | shrink_to_nothing_and_back
+  | scroll(Distance)
+  | next_slip
+  | other_key
+  | resize_in_practice(Columns, FewRows)
+
+type Actions = List<Action> where it.size <= 10
+
+test "however either review is resized and scrolled, my place stays at its top" (
+  phrases: Phrases,
+  is_practice: Bool,
+  distance: Distance,
+  columns: Columns,
+  actions: Actions,
+) {
+  steps = samples.steps(phrases + [busy_phrase; 6])
+  var performance = samples.perform(steps, steps.size), player = play(steps)
+  if is_practice and performance.slips.last() is some(slip) {
+    _ = player.press("{Move.next.keys.repeat(performance.slips.size)}p ")
+    player.wait(70)
+    performance = samples.practice(performance, slip.at, [])
+  }
+
+  var size: (Int, Int) = (80, 12)
+  player.session.resize(size)
+  _ = player.press("")
+  var window = page(player.press("\x1b[H"))
+  var reader = Reader {
+    performance,
+    layout: Layout(window[0].size - 1),
+    place: performance.passage.start(),
+  }
+
+  opening: List<Action> = [:scroll(distance.abs()), :resize(columns, 12)]
+  for action in opening + actions {
+    var seeks_choice = false
+    match action {
+      :resize(width, rows) => size = (width, rows)
+      :change_height(rows) => size.1 = rows
+      :shrink_to_nothing_and_back => {
+        player.session.resize((size.0, 1))
+        _ = player.press("")
+      }
+      :scroll(rows) => if rows != 0 {
+        _ = player.press((if rows < 0 { "\x1b[A" } else { "\x1b[B" }).repeat(rows.abs()))
+        reader.scroll(rows, window.size)
+      }
+      :next_slip => {
+        _ = player.press(Move.next.keys)
+        reader.scroll(0, window.size)
+        reader.chosen = min(reader.chosen + 1, max(performance.slips.size - 1, 0))
+        seeks_choice = true
+      }
+      :other_key => {
+        _ = player.press("x")
+        reader.scroll(0, window.size)
+      }
+      :resize_in_practice(width, rows) => if not is_practice and not performance.slips.is_empty() {
+        _ = player.press("p")
+        reader.scroll(0, window.size)
+        size = (width, rows)
+        player.session.resize(size)
+        _ = player.press("q\r")
+        seeks_choice = true
+      }
+    }
+
+    player.session.resize(size)
+    window = page(player.press(""))
+    layout = Layout(window[0].size - 1)
+    if layout != reader.layout {
+      reader.layout = layout
+      reader.top = reader.row_of(reader.place)
+    }
+
+    rows = reader.page(window[0].size + 5)
+    if seeks_choice { reader.find_choice(rows, window.size) }
+    expect window == rows[reader.shown_top(window.size)..].first_items(window.size)
+  }
+}
