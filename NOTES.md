@@ -19,6 +19,7 @@ None.
 13. **One press, one thing.** One press of Space does one thing. The press that opens a practice doesn't also start it or pause it.
 14. **No slip of the finger.** Alt and a key never closes my performance's review. Nor does Enter or Esc within a second of my return from a practice.
 15. **A fair comparison.** A practice is only compared with a performance that spoke every marked letter of its passage.
+16. **My place.** Resizing never loses my place in a review.
 
 ## Other rules
 - Every character takes one beat, including a space, a punctuation mark or a line break. A letter with its accents is one character.
@@ -40,7 +41,10 @@ None.
 - The review has the whole account on a screen of 22 by 8 or more. On a short one its summary is cut, so that three rows are left for the script.
 - A row above a line of the review shows J, K or L over the character that was next to be spoken, or + for several. A line break's place is just after its line. Ignored keys aren't shown, nor are gestures in the silence around the script or the passage. A line without gestures gets no row.
 - A review opens with its first slip chosen. → and ← stop at the ends. Without slips they do nothing, and nor do P and Space in a performance's review.
-- Choosing a slip, or returning from a practice, leaves the review where it was if the slip is in view, and otherwise scrolls to the slip's line. A slip is in view if its letter and its witnesses are, and its line's row of gestures too, where the panel has room for that. If its letter and its witnesses are too far apart for the panel, the letter is shown. Resizing doesn't scroll to it.
+- Choosing a slip, or returning from a practice, leaves the review where it was if the slip is in view, and otherwise scrolls to the slip's line. A slip is in view if its letter and its witnesses are, and its line's row of gestures too, where the panel has room for that. If its letter and its witnesses are too far apart for the panel, the letter is shown. Resizing doesn't change the chosen slip or scroll to it.
+- My place in a review is the first character of the line at the top of the panel, even if only its gestures or pointers show. When the script is wrapped again, the line that holds that character goes to the top, with its row of gestures. A change of height alone keeps the very row.
+- Resizing again keeps to the same character, even if the end of the script kept it from the top. Any key in that review, other than Alt and a key, takes my place afresh from the line that's then at the top.
+- If I resize during a practice, the performance's review keeps its place, and then goes to the chosen slip only if that's out of view.
 - The chosen slip's letter, its own row of the pointer and its witnesses are cyan.
 - A review's footer is one row from 48 columns up. From 80 it names Space, if Space has a practice to open, and does so in the first second too. Below 63 it lists the arrows without saying what they do.
 - The reason is on the panel's bottom border, so that it takes no row from the script or the summary. At 48 columns it's whole while its two numbers have 11 digits between them. It's the first of these that fits, and gestures in the silences count too:

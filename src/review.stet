@@ -19,6 +19,28 @@ fn Wrapping.first_row(self, line: Size) -> Size {
   if line == 0 { 0 } else { @row_ends.value[line - 1] }
 }
 
+fn Wrapping.row_count(self) -> Size { @row_ends.value.last() else 0 }
+
+fn Wrapping.line_of_row(self, row: Size) -> Size {
+  @row_ends.value.partition_point(end => end <= row)
+}
+
+fn Wrapping.line_of_glyph(self, at: Size) -> Size {
+  @line_ends.value.partition_point(end => end <= at)
+}
+
+// Where the player is in the script. The list only knows a row, and wrapping renumbers those.
+type Place {
+  // The first glyph of the line that was scrolled to the top. Resizing doesn't change it.
+  glyph: Size,
+  // The row of that glyph's line that belongs at the top, or as near as the end allows.
+  row: Size = 0,
+  // The panel's height when the list was scrolled there, or none if that has to be done again.
+  height: Size? = none,
+  // Whether a key has been pressed since then. If so, the place is wherever the list now is.
+  follows_list: Bool = false,
+}
+
 // One of the performance's slips. Its reason is kept, since finding that replays every gesture.
 type Choice { index: Size, at: Size, reason: Reason }
 
@@ -44,8 +66,9 @@ pub type Review {
   comparison: Comparison? = none,
   // There's none if there are no slips.
   choice: Choice?,
-  // The row to scroll to, unless that wouldn't show the chosen slip.
-  pending_scroll: Size? = 0,
+  place: Place,
+  // Whether the chosen slip has yet to be brought into view.
+  seeks_choice: Bool = true,
   wrapping: Wrapping? = none,
   // When it reached the screen, by `ui.elapsed`.
   shown_at: Duration? = none,
@@ -59,7 +82,8 @@ pub type Review {
 
 pub fn Review.new(take performance: Performance) -> Review {
   choice: Choice? = if performance.slips.is_empty() { none } else { Choice(performance, 0) }
-  Review { performance: Frozen.of(performance), choice }
+  place = Place { glyph: performance.passage.start() }
+  Review { performance: Frozen.of(performance), choice, place }
 }
 
 pub fn Review.of_practice(take practice: Performance, performance: Performance) -> Review {
@@ -99,6 +123,11 @@ pub fn Review.show(edit self) {
     @shown_at = ui.elapsed()
   }
 
+  ui.intercept_keys(_ => {
+    @place.follows_list = true
+    false
+  })
+
   if ui.is_pressed(:left) { @move_choice(-1) }
   if ui.is_pressed(:right) { @move_choice(1) }
 
@@ -118,14 +147,15 @@ pub fn Review.show(edit self) {
 fn Review.move_choice(edit self, step: Int) {
   from = @choice?.index else return
   @choice = Choice(@performance.value, (from + step).clamp(0, @performance.slips.size - 1))
-  @pending_scroll = ui.visible_items("transcript").0
+  @seeks_choice = true
 }
 
 // When it's next shown, it has a new first second, and scrolls back to where it was.
 pub fn Review.set_aside(edit self) {
   @shown_at = none
   @was_set_aside = true
-  @pending_scroll = ui.visible_items("transcript").0
+  @place.height = none
+  @seeks_choice = true
 }
 
 // Space, Q and Esc also pause, so in a review's first second they're taken to be meant for that.
@@ -141,16 +171,42 @@ fn Review.show_transcript(edit self) {
     wrapping = @wrap(Layout(max(columns - 2, 0)))
 
     // The items are rows and not lines, since the list only says which item is at its top.
-    ui.scroll_list("transcript", wrapping.row_ends.value.last() else 0, row => {
+    ui.scroll_list("transcript", wrapping.row_count(), row => {
       ui.styled_text(@row(wrapping, row), wraps: false)
     })
 
     if @choice is some(choice) { show_reason(choice, @performance.slips.size, columns) }
-    if @pending_scroll is some(top) and ui.visible_items("transcript").1 > 0 {
-      ui.scroll_to("transcript", @top_row(wrapping, top, height))
-      @pending_scroll = none
-    }
+    @keep_place(wrapping, height)
   }))
+}
+
+// After a key, the place follows the list. After a resize, the list is put back at the place.
+fn Review.keep_place(edit self, wrapping: Wrapping, height: Size) {
+  (top, bottom) = ui.visible_items("transcript")
+  if bottom == 0 {
+    // The list is new, or has no room, so it can't be scrolled yet.
+    @place.height = none
+    return
+  }
+
+  if @place.height == height {
+    if @place.follows_list { @move_place(wrapping, top) }
+    if not @seeks_choice { return }
+  }
+
+  if replace(edit @seeks_choice, false) {
+    last_top = max(wrapping.row_count() - height, 0)
+    from = min(@place.row, last_top)
+    to = min(@top_row(wrapping, from, height), last_top)
+    if to != from { @move_place(wrapping, to) }
+  }
+
+  ui.scroll_to("transcript", @place.row)
+  @place = Place { ..@place, height, follows_list: false }
+}
+
+fn Review.move_place(edit self, wrapping: Wrapping, row: Size) {
+  @place = Place { ..@place, glyph: @glyphs(wrapping, wrapping.line_of_row(row)).0, row }
 }
 
 // This lies over the panel's bottom border, since the smallest screen has no row to spare. If it's
@@ -168,7 +224,7 @@ fn Review.glyphs(self, wrapping: Wrapping, line: Size) -> (Size, Size) {
 }
 
 fn Review.row(self, wrapping: Wrapping, row: Size) -> List<Run> {
-  line = wrapping.row_ends.value.partition_point(end => end <= row)
+  line = wrapping.line_of_row(row)
   (start, end) = @glyphs(wrapping, line)
   rows = transcript.rows(@performance.value, start, end, wrapping.layout, @chosen_letter())
   rows[row - wrapping.first_row(line)]
@@ -177,7 +233,7 @@ fn Review.row(self, wrapping: Wrapping, row: Size) -> List<Run> {
 // This is `top` if the chosen slip is in view from there, and otherwise the top of the slip's line.
 fn Review.top_row(self, wrapping: Wrapping, top: Size, height: Size) -> Size {
   at = @chosen_letter() else return top
-  line = wrapping.line_ends.value.partition_point(end => end <= at)
+  line = wrapping.line_of_glyph(at)
   (start, end) = @glyphs(wrapping, line)
 
   // Below the letter are the witnesses of the line's later slips, and then its own.
@@ -197,6 +253,11 @@ fn Review.wrap(edit self, layout: Layout) -> Wrapping {
   row_ends = transcript.row_ends(@performance.value, line_ends)
   wrapping = Wrapping { layout, line_ends: Frozen.of(line_ends), row_ends: Frozen.of(row_ends) }
   @wrapping = wrapping
+  @place = Place {
+    glyph: @place.glyph,
+    row: wrapping.first_row(wrapping.line_of_glyph(@place.glyph)),
+  }
+
   wrapping
 }
 
