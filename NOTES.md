@@ -42,7 +42,7 @@ None.
 - A row above a line of the review shows J, K or L over the character that was next to be spoken, or + for several. A line break's place is just after its line. Ignored keys aren't shown, nor are gestures in the silence around the script or the passage. A line without gestures gets no row.
 - A review opens with its first slip chosen. → and ← stop at the ends. Without slips they do nothing, and nor do P and Space in a performance's review.
 - Choosing a slip, or returning from a practice, leaves the review where it was if the slip is in view, and otherwise scrolls to the slip's line. A slip is in view if its letter and its witnesses are, and its line's row of gestures too, where the panel has room for that. If its letter and its witnesses are too far apart for the panel, the letter is shown. Resizing doesn't change the chosen slip or scroll to it.
-- My place in a review is the first character of the line at the top of the panel, even if only its gestures or pointers show. When the script is wrapped again, the line that holds that character goes to the top, with its row of gestures. A change of height alone keeps the very row.
+- My place in a review is the first character of the line at the top of the panel, even if only its gestures or pointers show. After a change of width, the line that holds that character goes to the top, with its row of gestures. A change of height alone keeps the very row.
 - Resizing again keeps to the same character, even if the end of the script kept it from the top. Any key in that review, other than Alt and a key, takes my place afresh from the line that's then at the top.
 - If I resize during a practice, the performance's review keeps its place, and then goes to the chosen slip only if that's out of view.
 - The chosen slip's letter, its own row of the pointer and its witnesses are cyan.

@@ -35,6 +35,8 @@ type Place {
   glyph: Size,
   // The row of that glyph's line that belongs at the top, or as near as the end allows.
   row: Size = 0,
+  // The layout that `row` is counted in.
+  layout: Layout? = none,
   // The panel's height when the list was scrolled there, or none if that has to be done again.
   height: Size? = none,
   // Whether a key has been pressed since then. If so, the place is wherever the list now is.
@@ -184,9 +186,14 @@ fn Review.show_transcript(edit self) {
 fn Review.keep_place(edit self, wrapping: Wrapping, height: Size) {
   (top, bottom) = ui.visible_items("transcript")
   if bottom == 0 {
-    // The list is new, or has no room, so it can't be scrolled yet.
+    // The list has no room, or is new and its size is only a guess.
     @place.height = none
     return
+  }
+
+  if @place.layout != wrapping.layout {
+    row = wrapping.first_row(wrapping.line_of_glyph(@place.glyph))
+    @place = Place { glyph: @place.glyph, row, layout: wrapping.layout }
   }
 
   if @place.height == height {
@@ -253,11 +260,6 @@ fn Review.wrap(edit self, layout: Layout) -> Wrapping {
   row_ends = transcript.row_ends(@performance.value, line_ends)
   wrapping = Wrapping { layout, line_ends: Frozen.of(line_ends), row_ends: Frozen.of(row_ends) }
   @wrapping = wrapping
-  @place = Place {
-    glyph: @place.glyph,
-    row: wrapping.first_row(wrapping.line_of_glyph(@place.glyph)),
-  }
-
   wrapping
 }
 

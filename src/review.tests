@@ -380,7 +380,8 @@ fn Reader.row_of(self, at: Size) -> Size {
     else panic("it's there")
 }
 
-fn Reader.shown_top(self, height: Size) -> Size { min(@top, max(@line_starts().size - height, 0)) }
+fn Reader.last_top(self, height: Size) -> Size { max(@line_starts().size - height, 0) }
+fn Reader.shown_top(self, height: Size) -> Size { min(@top, @last_top(height)) }
 
 fn Reader.scroll(edit self, rows: Int, height: Size) {
   @top = max(@shown_top(height) + rows, 0)
@@ -412,7 +413,10 @@ fn Reader.find_choice(edit self, rows: [List<Cell>], height: Size) {
   }
 
   top = @shown_top(height)
-  if not (top <= first and witnesses < top + height) { @scroll(first - top, height) }
+  if top <= first and witnesses < top + height { return }
+
+  // If it's already as near as it can get, nothing moves, and the place is kept.
+  if min(first, @last_top(height)) != top { @scroll(first - top, height) }
 }
 
 // These are short, so that most pages don't fit.
@@ -430,13 +434,7 @@ type Action =
 
 type Actions = List<Action> where it.size <= 10
 
-test "however either review is resized and scrolled, my place stays at its top" (
-  phrases: Phrases,
-  is_practice: Bool,
-  distance: Distance,
-  columns: Columns,
-  actions: Actions,
-) {
+fn expect_place_kept(phrases: [samples.Phrase], is_practice: Bool, actions: [Action]) {
   steps = samples.steps(phrases + [busy_phrase; 6])
   var performance = samples.perform(steps, steps.size), player = play(steps)
   if is_practice and performance.slips.last() is some(slip) {
@@ -455,9 +453,9 @@ test "however either review is resized and scrolled, my place stays at its top" 
     place: performance.passage.start(),
   }
 
-  opening: List<Action> = [:scroll(distance.abs()), :resize(columns, 12)]
-  for action in opening + actions {
+  for action in actions {
     var seeks_choice = false
+    changes_width = action is :resize(width, _) and width != size.0
     match action {
       :resize(width, rows) => size = (width, rows)
       :change_height(rows) => size.1 = rows
@@ -492,7 +490,7 @@ test "however either review is resized and scrolled, my place stays at its top" 
     player.session.resize(size)
     window = page(player.press(""))
     layout = Layout(window[0].size - 1)
-    if layout != reader.layout {
+    if changes_width or layout != reader.layout {
       reader.layout = layout
       reader.top = reader.row_of(reader.place)
     }
@@ -501,4 +499,25 @@ test "however either review is resized and scrolled, my place stays at its top" 
     if seeks_choice { reader.find_choice(rows, window.size) }
     expect window == rows[reader.shown_top(window.size)..].first_items(window.size)
   }
+}
+
+test "however either review is resized and scrolled, my place stays at its top" (
+  phrases: Phrases,
+  is_practice: Bool,
+  distance: Distance,
+  columns: Columns,
+  actions: Actions,
+) {
+  opening: List<Action> = [:scroll(distance.abs()), :resize(columns, 12)]
+  expect_place_kept(phrases, is_practice, opening + actions)
+}
+
+test "a change of width puts the line's first row on top, even beyond the game's own width" {
+  expect_place_kept([], false, [:resize(115, 12), :scroll(1), :resize(149, 8)])
+}
+
+test "a return to a slip that can't be shown any better keeps my place" {
+  phrase = samples.Phrase { gesture: none, pieces: [:tab], run_length: 3 }
+  trips: List<Action> = [:resize_in_practice(22, 8), :resize_in_practice(29, 8), :resize(22, 8)]
+  expect_place_kept([phrase], false, trips)
 }
