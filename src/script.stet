@@ -33,6 +33,7 @@ pub fn Script.new(title: Str, text: Str) -> Script {
   var ends = List<Size>(), end: Size = 0, marked_count: Size = 0
   spec var marks: [Bool] = []
   while end < text.size {
+    // This is why the count includes each marked letter once.
     invariant marks.size == ends.size and marked_count == marks.count_of(true)
 
     start = end
