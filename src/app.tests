@@ -3,6 +3,7 @@ import ./passage { lead_in }
 import ./performance { lead_out }
 import ./samples { Gaps, Press, Taps, script_s }
 import ./script { Script }
+import ./spectator { Gesture }
 
 type Player { app: App, session: ui.Session }
 
@@ -836,4 +837,49 @@ test "a resize during a practice keeps my place, unless the chosen slip is then 
   player.session.resize((70, 24))
   player.press("q\r")
   expect player.page_at((70, 24))[0] == top
+}
+
+test "leaving a practice in the silence after its passage isn't walking off" {
+  var player = after_standing_still("a big map")
+  player.read()
+  player.press("p ")
+  player.perform([], end: 9 + 3)
+  player.press(" q")
+  expect player.sees("Practice: 3 slips, where the performance had 3.")
+  expect not player.sees("walked off")
+}
+
+test "a practice isn't compared with an early end, even if it has no slips or just one" {
+  var player = Player(script_t)
+  player.perform([], end: 5)
+  player.press(" q")
+  player.read()
+  player.practice([(0, :kick), (15, :head_turn)])
+  expect player.sees("Practice: 0 slips. The performance ended early.")
+  player.read()
+  player.practice([(11, :head_turn)])
+  expect player.sees("Practice: 1 slip. The performance ended early.")
+}
+
+test "after mashing the keys, a practice can start out too bored for anything to hide its slip" {
+  every_key: List<Gesture> = [:head_turn, :kick, :eyebrow_lift]
+  var mashing = List<Press>()
+  for beat in -28..=48 by 4 { mashing.append(every_key.map(gesture => (beat, gesture))) }
+  var player = after_performing("{"x".repeat(80)}bxxxxx", mashing)
+  expect player.sees("Slip 1 of 1: It needed a fresh gesture.")
+  player.read()
+  player.practice(every_key.map(gesture => (80, gesture)))
+  expect player.sees("Practice: 1 slip, where the performance had 1.")
+  expect player.sees("Slip 1 of 1: L was stale.") and player.sees("─ Ada Bert Cleo Dot Enzo Finn")
+}
+
+test "choosing a slip brings its line's row of gestures back into view" {
+  var player = Player("xab ab{"\nxxxx".repeat(40)}")
+  player.perform([(6, :head_turn)], end: 10)
+  player.press(" q")
+  player.read()
+  player.press(down_arrow)
+  expect player.sees("╮\n│ xab ab ")
+  player.press(right_arrow)
+  expect player.sees("╮\n│       J ") and player.sees("Slip 2 of 2: J came 1 beat late.")
 }

@@ -619,3 +619,60 @@ test "a missing file is reported" {
   Env.arguments = ["lost.txt"]
   expect main() == 1 and Log.lines.any(line => line.contains("no such file"))
 }
+
+test "the menu times a script at each pace, and a long title is cut only on stage" {
+  run_as_written()
+  name = "the-very-long-second-half-of-my-act.txt"
+  Fs.files[name] = copy "b{"x".repeat(999)}".bytes
+  Env.arguments = [name]
+  (sideways, time) = each(("\x1b[D", "2:05"), ("", "1:30"), ("\x1b[C", "1:10"))
+  if sideways != "" { Stdin.after(1s, sideways) }
+  Stdin.after(3s, "\r")
+  Stdin.after(5s, " q")
+  screens = screens_until(10s)
+  expect screen_at(screens, 2s)
+    .lines()
+    .any(line => line.words().list() == ["│", name, "1", time, "│"])
+  expect screen_at(screens, 4s).starts_with(" the-very-long-second-ha…  ")
+  expect screen_at(screens, 9s).contains("You walked off") and screen_at(screens, 9s).contains(name)
+}
+
+test "an unknown pace is refused, with the ones that there are" {
+  Env.arguments = ["--pace", "fast"]
+  expect main() == 2
+  expect Log.lines.any(line => ["slow", "steady", "brisk"].all(pace => line.contains(pace)))
+}
+
+test "a folder is refused" {
+  Fs.files["acts/mine.txt"] = copy "Bump".bytes
+  Env.arguments = ["acts"]
+  expect main() == 1
+  expect Log.lines.any(line => line.contains("acts") and line.contains("it's a folder"))
+}
+
+fn resize_after(time: Duration, size: (Int, Int)) {
+  Terminal.after(time, size.0, size.1)
+  Signals.after(time + 10ms, :winch)
+}
+
+test "Alt and a key between two resizes doesn't take my place afresh, as the key alone does" {
+  run_as_written()
+  Terminal.columns = 70
+  name_a_file(
+    List.filled_by(300, at => "Line {at + 1} is a sentence that runs to forty.").join("\n")
+  )
+  (key, top, below) = each(
+    ("\x1bf", "to forty.", "Line 151 is a sentence that runs"),
+    ("f", "Line 150 is a sentence that runs", "to forty."),
+  )
+  Stdin.after(1s, "\r q")
+  Stdin.after(5s, "\x1b[B".repeat(299))
+  resize_after(10s, (80, 24))
+  Stdin.after(11s, key)
+  resize_after(12s, (70, 24))
+  rows = screen_at(screens_until(15s), 14s)
+    .lines()
+    .filter(line => line.starts_with("│"))
+    .map(line => copy line)
+  expect rows[0].starts_with("│ {top}") and rows[1].starts_with("│ {below}")
+}
