@@ -883,3 +883,14 @@ test "choosing a slip brings its line's row of gestures back into view" {
   player.press(right_arrow)
   expect player.sees("╮\n│       J ") and player.sees("Slip 2 of 2: J came 1 beat late.")
 }
+
+test "a key keeps my place while the panel has no room for a line" {
+  var player = Player(script_n)
+  player.session.resize((48, 24))
+  player.press(" q")
+  player.press(down_arrow.repeat(each(100, 1000)))
+  page = player.page_at((48, 24))
+  _ = player.page_at((100, each(0..=3)))
+  player.press("x")
+  expect player.page_at((48, 24)) == page
+}

@@ -197,7 +197,8 @@ fn Review.keep_place(edit self, wrapping: Wrapping, height: Size) {
   }
 
   if @place.height == height {
-    if @place.follows_list { @move_place(wrapping, top) }
+    // A list that's squeezed to no height still reports the rows that it showed last.
+    if @place.follows_list and height > 0 { @move_place(wrapping, top) }
     if not @seeks_choice { return }
   }
 
