@@ -45,7 +45,7 @@ fn App.show_screen(edit self, columns: Size) {
     }
     :act(act) => if act_view.show(edit act) { @screen = :review(Review(act.performance)) }
     :review(review) => {
-      review.show()
+      review.show(none)
       has_slips = review.chosen_letter() is not none
       is_too_soon = review.is_in_first_second()
 
@@ -66,12 +66,11 @@ fn App.show_screen(edit self, columns: Size) {
       review_footer(has_slips, columns)
     }
     :practice(act, original) => if act_view.show(edit act) {
-      review = Review.of_practice(act.performance, original.performance.value)
-      @screen = :practice_review(review, original)
+      @screen = :practice_review(Review(act.performance), original)
     }
     :practice_review(review, original) => {
       // The two reviews mustn't share a timer or a scroll position.
-      ui.component("practice", () => review.show())
+      ui.component("practice", () => review.show(original))
       has_slips = review.chosen_letter() is not none
       is_too_soon = review.is_in_first_second()
       help = if names_space { "replay" } else { "" }

@@ -2,14 +2,12 @@
 // chosen slip.
 import extra/term_ui as ui
 import extra/tui { Run }
-import ./audience { is_drawn }
 import ./look
-import ./passage { Passage }
 import ./performance { Performance }
 import ./reason { Reason }
 import ./script { covers }
-import ./spectator { Spectator }
 import ./stall
+import ./summary
 import ./transcript { Layout }
 
 // The script as it was last wrapped. A long one takes too long to wrap again for each frame.
@@ -51,21 +49,8 @@ fn Choice.new(performance: Performance, index: Size) -> Choice {
   Choice { index, at, reason: reason.for_slip(performance, at) }
 }
 
-// What a practice is set against: the performance's slips in the same passage, unless that ended
-// with a marked letter of the passage still unspoken.
-type Comparison = slips(Size) | ended_early
-
-fn Comparison.heading(self, slip_count: Str) -> Text {
-  match self {
-    :slips(count) => "Practice: {slip_count}, where the performance had {count}."
-    :ended_early => "Practice: {slip_count}. The performance ended early."
-  }
-}
-
 pub type Review {
   pub readonly performance: Frozen<Performance>,
-  // Only a practice has one.
-  comparison: Comparison? = none,
   // There's none if there are no slips.
   choice: Choice?,
   place: Place,
@@ -88,38 +73,14 @@ pub fn Review.new(take performance: Performance) -> Review {
   Review { performance: Frozen.of(performance), choice, place }
 }
 
-pub fn Review.of_practice(take practice: Performance, performance: Performance) -> Review {
-  // **A fair comparison.** There's a count to beat exactly when the performance spoke every marked
-  // letter of the passage.
-  spec passage = (old practice).passage
-  claim (result.comparison is some(:slips(_))) == every at in passage.start()..passage.end {
-    if performance.script.is_marked(at) { at < performance.beat() }
-  }
-
-  claim result.comparison is not none
-
-  comparison = compare(performance, practice.passage)
-  Review { ..Review(practice), comparison }
-}
-
-fn compare(performance: Performance, passage: Passage) -> Comparison {
-  for at in max(passage.start(), performance.beat())..passage.end {
-    if performance.script.is_marked(at) { return :ended_early }
-  }
-
-  :slips(performance.slips_in(passage.start(), passage.end).size)
-}
-
 // The glyph of the chosen slip.
 pub fn Review.chosen_letter(self) -> Size? { @choice?.at }
 
 // The panel's borders, and room in it for a line of the script with two of its slips.
 const min_panel_rows = 5
 
-// A narrower screen needs its whole width for a practice's heading.
-const min_columns_for_margin = 53
-
-pub fn Review.show(edit self) {
+// If this is a practice's review, `original` is the review of the performance.
+pub fn Review.show(edit self, original: Review?) {
   // The first frame may be slow to wrap, or wait for the terminal, so the time is taken after it.
   if @shown_at is none and ui.every("shown", 10ms) and not stall.is_stalled() {
     @shown_at = ui.elapsed()
@@ -135,13 +96,7 @@ pub fn Review.show(edit self) {
 
   ui.with_size((columns, rows) => {
     // On a short screen the summary is cut, so that it can't crowd out the script.
-    height: ui.Length = :at_most(max(rows - min_panel_rows, 0))
-    margin: Size = if @comparison is not none and columns < min_columns_for_margin { 0 } else { 2 }
-
-    ui.column(height: height, padding: (margin, 0), () => {
-      summary(@performance.value, @comparison, max(columns - 2 * margin, 0))
-    })
-
+    summary.show(@performance.value, original?.performance, columns, max(rows - min_panel_rows, 0))
     @show_transcript()
   })
 }
@@ -262,75 +217,4 @@ fn Review.wrap(edit self, layout: Layout) -> Wrapping {
   wrapping = Wrapping { layout, line_ends: Frozen.of(line_ends), row_ends: Frozen.of(row_ends) }
   @wrapping = wrapping
   wrapping
-}
-
-fn summary(performance: Performance, comparison: Comparison?, columns: Size) {
-  slips = performance.slips
-  slip_count = slips.size.with_noun("slip", "slips")
-  marked = performance.script.marked_count
-  if performance.spoken() < performance.passage.length() {
-    ui.text("You walked off before the end.", style: look.exposed)
-    ui.text("{slip_count} so far. What you didn't say is dimmed.")
-  } else if comparison is some(against) {
-    // It's given a row at a time, so that a short screen cuts the tally and not this.
-    style = if slips.is_empty() { look.safe } else { look.exposed }
-    heading = Run { text: against.heading(slip_count), style }
-    for row in tui.wrap([heading], columns) { ui.styled_text(row, wraps: false) }
-  } else {
-    earned = verdict(performance) else panic("a performance is the whole script")
-    ui.text(earned.remark, style: if earned is :ovation { look.safe } else { look.exposed })
-    ui.text("{slip_count} in {marked.with_noun("marked letter", "marked letters")}.")
-  }
-
-  if not slips.is_empty() {
-    tally = Spectator.all.map(who => "{who.title} {slips.count(slip => slip.witnesses.has(who))}")
-    ui.text("Seen by: {tally.join(", ")}")
-  }
-}
-
-table Verdict | remark: Str {
-  ovation     | "A standing ovation! They'd swear the dummy is alive."
-  warm        | "Warm applause. Only the sharp-eyed have their doubts."
-  polite      | "Polite clapping. They know who did the talking."
-  silence     | "Silence. The dummy is looking for a new partner."
-}
-
-// There's no verdict until all of the script has been spoken.
-fn verdict(performance: Performance) -> Verdict? {
-  claim (result is none) == (performance.spoken() < performance.script.length())
-
-  spec slips = performance.slips.size
-  spec marked = performance.script.marks.count_of(true)
-  claim match result {
-    some(:ovation) => slips == 0
-    some(:warm) => 0 < slips * 5 <= marked
-    some(:polite) => slips * 2 <= marked < slips * 5
-    some(:silence) => slips <= marked < slips * 2
-    none => true
-  }
-
-  // An ovation is never given, or withheld, unfairly.
-  claim if result is some(earned) {
-    (earned is :ovation) == every at in 0..performance.script.length() {
-      every who: Spectator {
-        if performance.script.is_marked(at) { is_drawn(who, performance.audience.cues, at) }
-      }
-    }
-  }
-
-  if performance.spoken() < performance.script.length() { return none }
-  verdict_for(performance.slips.size, performance.script.marked_count)
-}
-
-fn verdict_for(slips: Size, marked: Size) -> Verdict {
-  if slips == 0 { return :ovation }
-  if slips * 5 <= marked { return :warm }
-  if slips * 2 <= marked { :polite } else { :silence }
-}
-
-test "the verdict goes by the share of marked letters that slipped" {
-  expect verdict_for(0, each(0, 20)).remark.contains("ovation")
-  expect verdict_for(each(1, 4), 20).remark.starts_with("Warm")
-  expect verdict_for(each(5, 10), 20).remark.starts_with("Polite")
-  expect verdict_for(each(11, 20), 20).remark.starts_with("Silence")
 }

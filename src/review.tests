@@ -8,8 +8,8 @@ import ./menu { Menu }
 import ./passage { lead_in }
 import ./samples { Phrases, Step }
 
-fn Review.draw(edit self, edit session: ui.Session) -> Frame {
-  session.render((edit provider) => with ui.View = edit provider { @show() })
+fn Review.draw(edit self, edit session: ui.Session, original: Review? = none) -> Frame {
+  session.render((edit provider) => with ui.View = edit provider { @show(original) })
 }
 
 // On a narrow screen, the reason covers its corners.
@@ -147,9 +147,9 @@ test "a practice's review has all of its passage, and nothing else" (
   expect (practice.passage.start(), practice.passage.end)
     == (max(letter - 30, 0), min(letter + 21, steps.size))
 
-  var review = Review.of_practice(practice, performance)
+  var review = Review(practice)
   var session = ui.Session.new(tall_screen(columns, steps))
-  frame = review.draw(edit session)
+  frame = review.draw(edit session, Review(performance))
   expect read_entries(page(frame)) == expected_entries(steps, practice, uses_initials: columns < 62)
   had = performance.slips.count(slip => letter - 30 <= slip.at <= letter + 20)
   slips = practice.slips.size.with_noun("slip", "slips")
@@ -393,11 +393,7 @@ fn Reader.scroll(edit self, rows: Int, height: Size) {
 fn Reader.page(self, columns: Size) -> List<List<Cell>> {
   var review = Review(@performance), session = ui.Session.new((columns, @line_starts().size + 50))
   if not @performance.slips.is_empty() { review.choice = Choice(@performance, @chosen) }
-  if @performance.passage != Passage.whole(@performance.script.value) {
-    review.comparison = :ended_early
-  }
-
-  page(review.draw(edit session))
+  page(session.render((edit provider) => with ui.View = edit provider { review.show_transcript() }))
 }
 
 // Goes to the chosen slip's line, unless all from there to the slip's witnesses is in view.
