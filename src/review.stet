@@ -1,7 +1,6 @@
 // The screen after a performance or a practice: a summary, the transcript, and the reason for one
 // chosen slip.
 import extra/term_ui as ui
-import extra/tui { Run }
 import ./look
 import ./performance { Performance }
 import ./reason { Reason }
@@ -9,23 +8,7 @@ import ./script { covers }
 import ./stall
 import ./summary
 import ./transcript { Layout }
-
-// The script as it was last wrapped. A long one takes too long to wrap again for each frame.
-type Wrapping { layout: Layout, line_ends: Frozen<List<Size>>, row_ends: Frozen<List<Size>> }
-
-fn Wrapping.first_row(self, line: Size) -> Size {
-  if line == 0 { 0 } else { @row_ends.value[line - 1] }
-}
-
-fn Wrapping.row_count(self) -> Size { @row_ends.value.last() else 0 }
-
-fn Wrapping.line_of_row(self, row: Size) -> Size {
-  @row_ends.value.partition_point(end => end <= row)
-}
-
-fn Wrapping.line_of_glyph(self, at: Size) -> Size {
-  @line_ends.value.partition_point(end => end <= at)
-}
+import ./wrapping { Wrapping }
 
 // Where the player is in the script. The list only knows a row, and wrapping renumbers those.
 type Place {
@@ -56,6 +39,7 @@ pub type Review {
   place: Place,
   // Whether the chosen slip has yet to be brought into view.
   seeks_choice: Bool = true,
+  // As it was last wrapped. A long script takes too long to wrap again for each frame.
   wrapping: Wrapping? = none,
   // When it reached the screen, by `ui.elapsed`.
   shown_at: Duration? = none,
@@ -129,7 +113,7 @@ fn Review.show_transcript(edit self) {
 
     // The items are rows and not lines, since the list only says which item is at its top.
     ui.scroll_list("transcript", wrapping.row_count(), row => {
-      ui.styled_text(@row(wrapping, row), wraps: false)
+      ui.styled_text(wrapping.row(row, @chosen_letter()), wraps: false)
     })
 
     if @choice is some(choice) { show_reason(choice, @performance.slips.size, columns) }
@@ -147,7 +131,7 @@ fn Review.keep_place(edit self, wrapping: Wrapping, height: Size) {
   }
 
   if @place.layout != wrapping.layout {
-    row = wrapping.first_row(wrapping.line_of_glyph(@place.glyph))
+    row = wrapping.row_for_glyph(@place.glyph)
     @place = Place { glyph: @place.glyph, row, layout: wrapping.layout }
   }
 
@@ -169,7 +153,7 @@ fn Review.keep_place(edit self, wrapping: Wrapping, height: Size) {
 }
 
 fn Review.move_place(edit self, wrapping: Wrapping, row: Size) {
-  @place = Place { ..@place, glyph: @glyphs(wrapping, wrapping.line_of_row(row)).0, row }
+  @place = Place { ..@place, glyph: wrapping.glyph_for_row(row), row }
 }
 
 // This lies over the panel's bottom border, since the smallest screen has no row to spare. If it's
@@ -180,41 +164,21 @@ fn show_reason(choice: Choice, slip_count: Size, columns: Size) {
   ui.overlay(:below, () => ui.label("{margin}{line}{margin}", style: look.key))
 }
 
-// The glyph at which the line starts, and the one at which it ends.
-fn Review.glyphs(self, wrapping: Wrapping, line: Size) -> (Size, Size) {
-  ends = wrapping.line_ends.value
-  (if line == 0 { @performance.passage.start() } else { ends[line - 1] }, ends[line])
-}
-
-fn Review.row(self, wrapping: Wrapping, row: Size) -> List<Run> {
-  line = wrapping.line_of_row(row)
-  (start, end) = @glyphs(wrapping, line)
-  rows = transcript.rows(@performance.value, start, end, wrapping.layout, @chosen_letter())
-  rows[row - wrapping.first_row(line)]
-}
-
 // This is `top` if the chosen slip is in view from there, and otherwise the top of the slip's line.
 fn Review.top_row(self, wrapping: Wrapping, top: Size, height: Size) -> Size {
   at = @chosen_letter() else return top
-  line = wrapping.line_of_glyph(at)
-  (start, end) = @glyphs(wrapping, line)
-
-  // Below the letter are the witnesses of the line's later slips, and then its own.
-  letter = wrapping.row_ends.value[line] - @performance.slips_in(start, end).size - 1
-  bottom = letter + 1 + @performance.slips_in(at, end).size
+  slip = wrapping.slip_rows(at)
 
   // Its witnesses matter more than the row of gestures, if only one of them fits.
-  first = if bottom - letter == height { letter } else { wrapping.first_row(line) }
-  if top <= first and bottom <= top + height { top } else { first }
+  first = if slip.witnesses + 1 - slip.letter == height { slip.letter } else { slip.first }
+  if top <= first and slip.witnesses < top + height { top } else { first }
 }
 
 fn Review.wrap(edit self, layout: Layout) -> Wrapping {
   claim covers(result.line_ends.value, @performance.passage.start(), @performance.passage.end)
 
   if @wrapping is some(wrapping) and wrapping.layout == layout { return wrapping }
-  line_ends = transcript.line_ends(@performance.script.value, @performance.passage, layout)
-  row_ends = transcript.row_ends(@performance.value, line_ends)
-  wrapping = Wrapping { layout, line_ends: Frozen.of(line_ends), row_ends: Frozen.of(row_ends) }
+  wrapping = Wrapping(@performance, layout)
   @wrapping = wrapping
   wrapping
 }

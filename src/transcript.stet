@@ -91,8 +91,7 @@ pub fn row_ends(performance: Performance, line_ends: [Size]) -> List<Size> {
   for end in line_ends {
     // Most of a long script may be unsaid, and has neither gestures nor slips.
     if start <= performance.beat() {
-      if not performance.audience.cues_in(start, end).is_empty() { row += 1 }
-      row += performance.slips_in(start, end).size
+      row += rows_above(performance, start, end) + performance.slips_in(start, end).size
     }
 
     row += 1
@@ -101,6 +100,28 @@ pub fn row_ends(performance: Performance, line_ends: [Size]) -> List<Size> {
   }
 
   ends
+}
+
+// The first row of a slip's line, the row with its letter, and the row with its witnesses.
+pub data SlipRows { first: Size, letter: Size, witnesses: Size }
+
+// The slip is on the glyph `at`, in the line start..end, whose rows begin at `first`.
+pub fn slip_rows(
+  performance: Performance,
+  start: Size,
+  end: Size,
+  first: Size,
+  at: Size,
+) -> SlipRows {
+  letter = first + rows_above(performance, start, end)
+
+  // Below the letter are the witnesses of the line's later slips, and then its own.
+  SlipRows { first, letter, witnesses: letter + performance.slips_in(at, end).size }
+}
+
+// A line has a row above its text if it has any gestures.
+fn rows_above(performance: Performance, start: Size, end: Size) -> Size {
+  if performance.audience.cues_in(start, end).is_empty() { 0 } else { 1 }
 }
 
 // The rows for the line start..end: its gestures if it has any, its text, and then one for each of
