@@ -888,7 +888,7 @@ test "a key keeps my place while the panel has no room for a line" {
   var player = Player(script_n)
   player.session.resize((48, 24))
   player.press(" q")
-  player.press(down_arrow.repeat(each(100, 1000)))
+  player.press(each(down_arrow.repeat(100), "\x1b[F"))
   page = player.page_at((48, 24))
   _ = player.page_at((100, each(0..=3)))
   player.press("x")

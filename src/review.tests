@@ -6,6 +6,7 @@ import ./cells { Cell }
 import ./controls
 import ./menu { Menu }
 import ./passage { lead_in }
+import ./reason
 import ./samples { Phrases, Step }
 
 fn Review.draw(edit self, edit session: ui.Session, original: Review? = none) -> Frame {
