@@ -47,22 +47,15 @@ fn App.show_screen(edit self, columns: Size) {
     :review(review) => {
       review.show(none)
       has_slips = review.chosen_letter() is not none
-      is_too_soon = review.is_in_first_second()
-
-      // Enter also returns from a practice, so a second one is taken to be meant for that.
-      is_enter_too_soon = is_too_soon and review.was_set_aside
       help = if names_space { "or space practice" } else { "practice" }
-      if has_slips
-          and (controls.is_typed('P', help: help)
-            or (ui.is_pressed(:char(' ')) and not is_too_soon)) {
+      if has_slips and (controls.is_typed('P', help: help) or ui.is_pressed(:char(' '))) {
         review.set_aside()
         @screen = practice_screen(review, @menu.pace, is_paused: true)
       }
 
       if controls.is_typed('R', help: "try again") { @screen = :act(@menu.chosen_act()) }
-      if ui.is_pressed(:enter, help: "menu") and not is_enter_too_soon { @screen = :menu }
-      if ui.is_pressed(:escape) and not is_too_soon { @screen = :menu }
-      if is_quit_pressed() and not is_too_soon { ui.quit() }
+      if ui.is_pressed(:enter, help: "menu") or ui.is_pressed(:escape) { @screen = :menu }
+      if is_quit_pressed() { ui.quit() }
       review_footer(has_slips, columns)
     }
     :practice(act, original) => if act_view.show(edit act) {
@@ -72,18 +65,16 @@ fn App.show_screen(edit self, columns: Size) {
       // The two reviews mustn't share a timer or a scroll position.
       ui.component("practice", () => review.show(original))
       has_slips = review.chosen_letter() is not none
-      is_too_soon = review.is_in_first_second()
       help = if names_space { "replay" } else { "" }
-      if ui.is_pressed(:char(' '), help: help) and not is_too_soon {
+      if ui.is_pressed(:char(' '), help: help) {
         @screen = practice_screen(original, @menu.pace, is_paused: false)
       } else if controls.is_typed('P', help: "or r try again") or controls.is_typed('R') {
         @screen = practice_screen(original, @menu.pace, is_paused: true)
-      } else if ui.is_pressed(:enter, help: "or esc back")
-          or (ui.is_pressed(:escape) and not is_too_soon) {
+      } else if ui.is_pressed(:enter, help: "or esc back") or ui.is_pressed(:escape) {
         @screen = :review(original)
       }
 
-      if is_quit_pressed() and not is_too_soon { ui.quit() }
+      if is_quit_pressed() { ui.quit() }
       review_footer(has_slips, columns)
     }
   }

@@ -823,6 +823,16 @@ test "resizing again keeps to the same character, unless a key came between" {
   expect player.page_at((70, 24))[..3] == rows
 }
 
+test "a key that waits out the first second still takes my place afresh" {
+  var player = Player(script_n)
+  player.session.resize((70, 24))
+  player.press(" q{down_arrow.repeat(3)}")
+  expect player.page_at((70, 24))[0] == "forty."
+  _ = player.page_at((80, 24))
+  player.press(each("q", " ", "\x1b"))
+  expect player.page_at((70, 24))[0] == "Line 2 is a sentence that runs to"
+}
+
 test "a resize during a practice keeps my place, unless the chosen slip is then out of view" {
   (line, top) = each((22, "Line 20 is a sentence that runs"), (32, "b"))
   lines = script_n.lines()

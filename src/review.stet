@@ -2,10 +2,10 @@
 // chosen slip.
 import extra/term_ui as ui
 import ./choice { Choice }
+import ./first_second { FirstSecond }
 import ./performance { Performance }
 import ./place { Place }
 import ./script { covers }
-import ./stall
 import ./summary
 import ./transcript { Layout }
 import ./wrapping { Wrapping }
@@ -17,10 +17,7 @@ pub type Review {
   place: Place,
   // As it was last wrapped. A long script takes too long to wrap again for each frame.
   wrapping: Wrapping? = none,
-  // When it reached the screen, by `ui.elapsed`.
-  shown_at: Duration? = none,
-  // Whether it has made way for a practice.
-  pub readonly was_set_aside: Bool = false,
+  first_second: FirstSecond = FirstSecond(:act),
 }
   // The wrapping that's kept has all of this passage.
   claim if @wrapping is some(wrapping) {
@@ -41,11 +38,6 @@ const min_panel_rows = 5
 
 // If this is a practice's review, `original` is the review of the performance.
 pub fn Review.show(edit self, original: Review?) {
-  // The first frame may be slow to wrap, or wait for the terminal, so the time is taken after it.
-  if @shown_at is none and ui.every("shown", 10ms) and not stall.is_stalled() {
-    @shown_at = ui.elapsed()
-  }
-
   if ui.is_pressed(:left) { @move_choice(-1) }
   if ui.is_pressed(:right) { @move_choice(1) }
 
@@ -54,6 +46,9 @@ pub fn Review.show(edit self, original: Review?) {
     summary.show(@performance.value, original?.performance, columns, max(rows - min_panel_rows, 0))
     @show_transcript()
   })
+
+  // This comes last, since even a key that's ignored takes the player's place afresh.
+  @first_second.ignore_early_keys()
 }
 
 fn Review.move_choice(edit self, step: Int) {
@@ -64,15 +59,8 @@ fn Review.move_choice(edit self, step: Int) {
 
 // When it's next shown, it has a new first second, and scrolls back to where it was.
 pub fn Review.set_aside(edit self) {
-  @shown_at = none
-  @was_set_aside = true
+  @first_second = FirstSecond(:practice_review)
   @place.seek_choice()
-}
-
-// Space, Q and Esc also pause, so in a review's first second they're taken to be meant for that.
-pub fn Review.is_in_first_second(self) -> Bool {
-  shown_at = @shown_at else return true
-  ui.elapsed() - shown_at < 1s
 }
 
 fn Review.show_transcript(edit self) {
