@@ -10,12 +10,7 @@ pub table Pace | beat: Duration {
   brisk        | 70ms
 }
 
-pub data Act {
-  performance: Performance,
-  pace: Pace,
-  is_paused: Bool = false,
-  is_practice: Bool = false,
-}
+pub data Act { performance: Performance, pace: Pace, is_paused: Bool = false }
 
 pub fn Act.new(take script: Frozen<Script>, pace: Pace) -> Act {
   Act { performance: Performance(script), pace }
@@ -31,5 +26,5 @@ pub fn Act.practice(performance: Performance, letter: Size, pace: Pace, is_pause
   claim run.audience.cues == performance.audience.cues_before(letter - 30)
 
   passage = Passage.around(performance.script.value, letter)
-  Act { performance: performance.rewound(passage), pace, is_paused, is_practice: true }
+  Act { performance: performance.rewound(passage), pace, is_paused }
 }

@@ -1,10 +1,10 @@
-// The screen and the keys during a performance.
+// The screen and the keys during a performance or a practice.
 import extra/term_ui as ui
 import extra/tui { Run }
 import ./act { Act }
 import ./controls
 import ./look
-import ./performance { lead_out }
+import ./performance { Performance, lead_out }
 import ./seats
 import ./spectator { Gesture }
 import ./stage
@@ -14,15 +14,15 @@ import ./ticker
 const min_rows_for_seats = 14
 
 // Returns true when the performance has ended, or the player has walked off.
-pub fn show(edit act: Act) -> Bool {
-  ui.with_size((_, rows) => draw(act, rows))
+pub fn show(edit act: Act, is_practice: Bool) -> Bool {
+  ui.with_size((_, rows) => draw(act, is_practice, rows))
   if act.is_paused { wait(edit act) } else { play(edit act) }
 }
 
 // A short screen gives up the stage first and then the seats, since the game needs neither.
-fn draw(act: Act, rows: Size) {
+fn draw(act: Act, is_practice: Bool, rows: Size) {
   audience = act.performance.audience
-  heading(act)
+  heading(act.performance, is_practice)
   ui.canvas((edit frame) => stage.draw(edit frame, act.performance))
   ui.canvas(height: :fixed(ticker.rows), (edit frame) => ticker.draw(edit frame, act.performance))
   ui.styled_text([commentary(act)], wraps: false, align: :center)
@@ -67,9 +67,8 @@ fn is_escape_pressed() -> Bool {
     or ui.is_pressed(:char('O'), mods: :alt)
 }
 
-fn heading(act: Act) {
-  performance = act.performance
-  title = if act.is_practice { "Practice" } else { performance.script.title }
+fn heading(performance: Performance, is_practice: Bool) {
+  title = if is_practice { "Practice" } else { performance.script.title }
   slips = performance.slips.size
   ui.row(gap: 2, padding: (1, 0), () => {
     ui.label(title, style: look.strong, width: :at_most(24))

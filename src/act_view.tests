@@ -1,7 +1,6 @@
 import extra/tui { Frame }
 import ./cells { Cell }
 import ./passage { lead_in }
-import ./performance { Performance }
 import ./samples { Phrases, Piece }
 import ./script { Script }
 import ./spectator { Spectator }
@@ -22,7 +21,7 @@ fn Player.new(text: Str, size: (Int, Int) = (80, 24)) -> Player {
 
 fn Player.screen(edit self) -> Frame {
   @session.render((edit provider) => with ui.View = edit provider {
-    if show(edit @act) { @has_ended = true }
+    if show(edit @act, is_practice: false) { @has_ended = true }
   })
 }
 

@@ -4,17 +4,13 @@ import ./act { Act, Pace }
 import ./act_view
 import ./alt
 import ./controls
-import ./look
+import ./footer
 import ./menu { Menu }
 import ./review { Review }
 
-// During a practice and its review, the performance's review waits as `original`.
-type Screen =
-  | menu
-  | act(Act)
-  | review(Review)
-  | practice(Act, original: Review)
-  | practice_review(Review, original: Review)
+// An act or a review is a practice's exactly when it has an `original`. That's the performance's
+// review, which waits there for the player to return.
+type Screen = menu | act(Act, original: Review?) | review(Review, original: Review?)
 
 // The menu outlasts its screen, so that it remembers what was chosen.
 pub type App { menu: Menu, screen: Screen = :menu }
@@ -27,7 +23,7 @@ const max_rows = 28
 
 pub fn App.show(edit self) {
   // On stage, Esc has to pause however soon another key follows it.
-  if @screen is not :act(_) | :practice(_, _) { alt.ignore_pairs() }
+  if @screen is not :act(_, _) { alt.ignore_pairs() }
   ui.with_size((columns, rows) => {
     margins: (Size, Size) = (max(columns - max_columns, 0) / 2, max(rows - max_rows, 0) / 2)
     ui.column(padding: margins, () => @show_screen(columns))
@@ -35,76 +31,74 @@ pub fn App.show(edit self) {
 }
 
 fn App.show_screen(edit self, columns: Size) {
-  names_space = columns >= min_columns_for_space_help
   match edit @screen {
     :menu => {
       @menu.show()
-      if ui.is_pressed(:enter, help: "go on stage") { @screen = :act(@menu.chosen_act()) }
+      if ui.is_pressed(:enter, help: "go on stage") { @perform() }
       if is_quit_pressed() { ui.quit() }
-      footer("↑↓ script  ←→ pace")
+      footer.show_for_menu()
     }
-    :act(act) => if act_view.show(edit act) { @screen = :review(Review(act.performance)) }
-    :review(review) => {
-      review.show(none)
+    :act(act, original) => if act_view.show(edit act, is_practice: original is not none) {
+      @screen = :review(Review(act.performance), original)
+    }
+    :review(review, original) => {
+      is_practice = original is not none
       has_slips = review.chosen_letter() is not none
-      help = if names_space { "or space practice" } else { "practice" }
-      if has_slips and (controls.is_typed('P', help: help) or ui.is_pressed(:char(' '))) {
-        review.set_aside()
-        @screen = practice_screen(review, @menu.pace, is_paused: true)
-      }
 
-      if controls.is_typed('R', help: "try again") { @screen = :act(@menu.chosen_act()) }
-      if ui.is_pressed(:enter, help: "menu") or ui.is_pressed(:escape) { @screen = :menu }
-      if is_quit_pressed() { ui.quit() }
-      review_footer(has_slips, columns)
-    }
-    :practice(act, original) => if act_view.show(edit act) {
-      @screen = :practice_review(Review(act.performance), original)
-    }
-    :practice_review(review, original) => {
       // The two reviews mustn't share a timer or a scroll position.
-      ui.component("practice", () => review.show(original))
-      has_slips = review.chosen_letter() is not none
-      help = if names_space { "replay" } else { "" }
-      if ui.is_pressed(:char(' '), help: help) {
-        @screen = practice_screen(original, @menu.pace, is_paused: false)
-      } else if controls.is_typed('P', help: "or r try again") or controls.is_typed('R') {
-        @screen = practice_screen(original, @menu.pace, is_paused: true)
-      } else if ui.is_pressed(:enter, help: "or esc back") or ui.is_pressed(:escape) {
-        @screen = :review(original)
-      }
-
-      if is_quit_pressed() { ui.quit() }
-      review_footer(has_slips, columns)
+      ui.component(
+        if is_practice { "practice" } else { "performance" },
+        () => review.show(original),
+      )
+      pressed = exit_pressed(is_practice, has_slips, footer.review_help(is_practice, columns))
+      footer.show_for_review(has_slips, columns)
+      if pressed is some(exit) { @leave_review(exit, original else review) }
     }
   }
 }
 
-fn practice_screen(take original: Review, pace: Pace, is_paused: Bool) -> Screen {
+// The ways out of a review. A practice opens paused, and a replay doesn't.
+type Exit = practice | replay | perform_again | back_to_review | back_to_menu | quit
+
+fn exit_pressed(is_practice: Bool, has_slips: Bool, help: footer.ReviewHelp) -> Exit? {
+  if is_practice or has_slips {
+    if ui.is_pressed(:char(' '), help: help.space) {
+      return if is_practice { :replay } else { :practice }
+    }
+
+    if controls.is_typed('P', help: help.p) { return :practice }
+  }
+
+  if controls.is_typed('R', help: help.r) {
+    return if is_practice { :practice } else { :perform_again }
+  }
+
+  if ui.is_pressed(:enter, help: help.enter) or ui.is_pressed(:escape) {
+    return if is_practice { :back_to_review } else { :back_to_menu }
+  }
+
+  if is_quit_pressed() { :quit } else { none }
+}
+
+// `original` is the performance's review, whether that's the one being left or not.
+fn App.leave_review(edit self, exit: Exit, take original: Review) {
+  match exit {
+    :practice => @practice(original, is_paused: true)
+    :replay => @practice(original, is_paused: false)
+    :perform_again => @perform()
+    :back_to_review => @screen = :review(original, none)
+    :back_to_menu => @screen = :menu
+    :quit => ui.quit()
+  }
+}
+
+fn App.perform(edit self) { @screen = :act(@menu.chosen_act(), none) }
+
+fn App.practice(edit self, take review: Review, is_paused: Bool) {
+  var original = review
+  original.set_aside()
   letter = original.chosen_letter() else panic("only a slip can be practiced")
-  :practice(Act.practice(original.performance.value, letter, pace, is_paused), original)
+  @screen = :act(Act.practice(original.performance.value, letter, @menu.pace, is_paused), original)
 }
 
 fn is_quit_pressed() -> Bool { controls.is_typed('Q', help: "quit") }
-
-// On a narrower screen a review's footer leaves these out, so that it stays on one row.
-const min_columns_for_space_help = 80
-const min_columns_for_arrow_help = 63
-
-fn review_footer(has_slips: Bool, columns: Size) {
-  if not has_slips {
-    footer("↑↓ scroll")
-  } else if columns >= min_columns_for_arrow_help {
-    footer("↑↓ scroll  ←→ slip")
-  } else {
-    footer("↑↓←→", gap: 1)
-  }
-}
-
-// `key_help` doesn't know what the widgets do with the arrows, so the caller says.
-fn footer(arrows: Str, gap: Size = 2) {
-  ui.row(gap: gap, () => {
-    ui.label(arrows, style: look.faint)
-    ui.key_help()
-  })
-}

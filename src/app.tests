@@ -65,7 +65,7 @@ test "a sign that can't be drawn leaves a ·, which takes no beat and moves no p
   player.wait(lead_in + 7)
   expect player.sees("a 1· b· z") and player.sees("saw that “b·”!")
   player.wait(lead_out - 1)
-  expect player.app.screen is :act(_)
+  expect player.app.screen is :act(_, none)
   player.wait(1)
   expect player.sees("1 slip in 1 marked letter.")
   expect player.sees("│ a 1· b· z ") and player.sees("│      └─")
@@ -183,7 +183,7 @@ test "trying again keeps the script and the pace that were chosen, and nothing e
 
     // The arrows scroll the review, and mustn't reach the menu.
     player.press("\x1b[B\x1b[C{key}")
-    :act(act) = player.app.screen else panic("it isn't on stage")
+    :act(act, none) = player.app.screen else panic("it isn't on stage")
     expect act.performance.script.text == text and act.pace.beat == beat and not act.is_paused
     expect act.performance.audience == Audience(-lead_in) and act.performance.slips.is_empty()
   }
@@ -232,10 +232,10 @@ test "any review can be drawn at any size" (text: Text, columns: u8, rows: u8) {
   var player = Player("b{text}")
   player.session.resize((1, 1))
   player.wait(lead_in + 5)
-  if player.app.screen is :act(_) { player.press(" q") }
+  if player.app.screen is :act(_, none) { player.press(" q") }
   player.session.resize((Int(columns), Int(rows)))
   _ = player.screen()
-  expect player.app.screen is :review(_)
+  expect player.app.screen is :review(_, none)
   if columns >= 22 and rows >= 8 { expect player.sees("│ b") }
 }
 
@@ -245,7 +245,7 @@ test "the menu chooses another script and pace" {
   expect player.sees("Tonight's bill") and player.sees("Encore")
   player.press("\x1b[B\x1b[C\r")
   expect player.sees("One more")
-  expect player.app.screen is :act(act) and act.pace == :brisk
+  expect player.app.screen is :act(act, none) and act.pace == :brisk
 }
 
 test "a small menu still lists the scripts" {
@@ -264,11 +264,11 @@ test "the game is centered on a large terminal" {
 test "no keys alter the script or move it along" (choices: List<u8>) {
   var player = Player("A bump")
   for choice in choices.first_items(60) {
-    beat = if player.app.screen is :act(act) { act.performance.beat() } else { -lead_in }
+    beat = if player.app.screen is :act(act, none) { act.performance.beat() } else { -lead_in }
     events = player.session.active_events()
     player.session.send_event(events[choice % events.size])
     _ = player.screen()
-    if player.app.screen is :act(act) {
+    if player.app.screen is :act(act, none) {
       expect act.performance.beat() == beat and act.performance.script.text is "A bump" | "One more"
     }
 
@@ -280,7 +280,7 @@ const right_arrow = "\x1b[C"
 const left_arrow = "\x1b[D"
 
 fn Player.act(self) -> Act? {
-  if @app.screen is :act(act) | :practice(act, _) { act } else { none }
+  if @app.screen is :act(act, _) { act } else { none }
 }
 
 // Plays on until the act ends or this beat is next, and presses the keys on the way.
@@ -717,7 +717,7 @@ test "the same gestures give a practice the same slips, whether Space, P or R be
   player.session.resize((1, 1))
   player.perform(samples.presses(taps))
   player.press(right_arrow.repeat(choice % 8))
-  :review(original) = player.app.screen else panic("it isn't in the review")
+  :review(original, none) = player.app.screen else panic("it isn't in the review")
   letter = original.chosen_letter() else return
   presses = samples.presses(practice_taps).map(((beat, gesture)) => (letter + beat, gesture))
   expected = samples.practice(original.performance.value, letter, presses)
@@ -728,7 +728,7 @@ test "the same gestures give a practice the same slips, whether Space, P or R be
     player.press(keys)
     expect player.beat() == letter - 30 and player.act()?.is_paused == false
     player.perform(presses)
-    :practice_review(review, _) = player.app.screen else panic("it isn't in a practice's review")
+    :review(review, some(_)) = player.app.screen else panic("it isn't in a practice's review")
     expect review.performance.slips == expected.slips
     player.press(right_arrow)
   }
