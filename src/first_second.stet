@@ -28,9 +28,7 @@ pub fn FirstSecond.ignore_early_keys(edit self) {
     @began_at = ui.elapsed()
   }
 
-  ui.intercept_keys(
-    event => event is :key(key, :plain) and waits(key, @previous) and not @is_over()
-  )
+  // Each handler costs a pass of the view for every key, so this one goes when the second is over.
+  if @began_at is some(start) and ui.elapsed() - start >= 1s { return }
+  ui.intercept_keys(event => event is :key(key, :plain) and waits(key, @previous))
 }
-
-fn FirstSecond.is_over(self) -> Bool { @began_at is some(start) and ui.elapsed() - start >= 1s }
