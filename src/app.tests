@@ -1,4 +1,5 @@
 import ./audience { Audience }
+import ./keyboard { down_arrow, end_key, home_key, left_arrow, right_arrow, up_arrow }
 import ./passage { lead_in }
 import ./performance { lead_out }
 import ./samples { Gaps, Press, Taps, script_s }
@@ -87,7 +88,7 @@ test "every slip can be scrolled to, even on a line that's taller than the scree
       if line.contains("Enzo Finn") { seen.add(line.count("─")) }
     }
 
-    player.press("\x1b[B")
+    player.press(down_arrow)
   }
 
   expect seen.size == 40 and player.sees("The end")
@@ -162,15 +163,15 @@ test "R works at once, and the next review has a first second of its own" {
 test "Enter and scrolling work at once" {
   var player = after_standing_still("{"\n".repeat(30)}The end")
   expect player.sees("ovation") and not player.sees("The end")
-  player.press("\x1b[F")
+  player.press(end_key)
   expect player.sees("The end")
   player.press("\r")
   expect player.sees("Tonight's bill")
 }
 
 test "trying again keeps the script and the pace that were chosen, and nothing else" {
-  (down, text) = each(("", "Bump"), ("\x1b[B", "One more"))
-  (sideways, beat) = each(("\x1b[D", 125ms), ("", 90ms), ("\x1b[C", 70ms))
+  (down, text) = each(("", "Bump"), (down_arrow, "One more"))
+  (sideways, beat) = each((left_arrow, 125ms), ("", 90ms), (right_arrow, 70ms))
   (walks_off, key) = each((true, "r"), (false, "R"))
   var player = Player("Bump")
   player.session.resize((48, 8))
@@ -182,7 +183,7 @@ test "trying again keeps the script and the pace that were chosen, and nothing e
     expect player.sees("1 slip") or player.sees("3 slips")
 
     // The arrows scroll the review, and mustn't reach the menu.
-    player.press("\x1b[B\x1b[C{key}")
+    player.press("{down_arrow}{right_arrow}{key}")
     :act(act, none) = player.app.screen else panic("it isn't on stage")
     expect act.performance.script.text == text and act.pace.beat == beat and not act.is_paused
     expect act.performance.audience == Audience(-lead_in) and act.performance.slips.is_empty()
@@ -243,7 +244,7 @@ test "the menu chooses another script and pace" {
   var player = after_standing_still("Bump")
   player.press("\r")
   expect player.sees("Tonight's bill") and player.sees("Encore")
-  player.press("\x1b[B\x1b[C\r")
+  player.press("{down_arrow}{right_arrow}\r")
   expect player.sees("One more")
   expect player.app.screen is :act(act, none) and act.pace == :brisk
 }
@@ -275,9 +276,6 @@ test "no keys alter the script or move it along" (choices: List<u8>) {
     player.wait(choice % 3)
   }
 }
-
-const right_arrow = "\x1b[C"
-const left_arrow = "\x1b[D"
 
 fn Player.act(self) -> Act? {
   if @app.screen is :act(act, _) { act } else { none }
@@ -473,7 +471,7 @@ test "the smallest screen has both reviews' keys, and a practice's whole heading
 test "a review that's scrolled to the middle of a line is just the same after a practice" {
   var player = after_standing_still("b\nb\nb\nb\nb\nz")
   player.session.resize((48, 12))
-  player.press(each(right_arrow.repeat(4), "{right_arrow}\x1b[B"))
+  player.press(each(right_arrow.repeat(4), "{right_arrow}{down_arrow}"))
   review = player.screen()
   expect review.contains("╮\n│ └─")
   player.press("p")
@@ -547,7 +545,7 @@ test "in a performance's review, Space does just what P does" {
   var player = after_standing_still("b\nb\nb\nb\nb\nz")
   player.session.resize((48, 12))
   player.read()
-  player.press("{right_arrow.repeat(each(0, 1, 4))}\x1b[B")
+  player.press("{right_arrow.repeat(each(0, 1, 4))}{down_arrow}")
   var screens = List<(Text, Text)>()
   for key in ["p", " "] {
     player.read()
@@ -779,8 +777,6 @@ test "a practice isn't compared with letters that I never spoke" {
   expect player.sees(heading)
 }
 
-const down_arrow = "\x1b[B"
-
 const script_n: Text =
   List.filled_by(300, at => "Line {at + 1} is a sentence that runs to forty.").join("\n")
 
@@ -819,7 +815,7 @@ test "resizing again keeps to the same character, unless a key came between" {
   expect player.page_at((70, 24))[..2] == rows[1..]
 
   _ = player.page_at((80, 24))
-  player.press(each("x", "{down_arrow}\x1b[A"))
+  player.press(each("x", "{down_arrow}{up_arrow}"))
   expect player.page_at((70, 24))[..3] == rows
 }
 
@@ -841,7 +837,7 @@ test "a resize during a practice keeps my place, unless the chosen slip is then 
   player.wait(lead_in + 43 * line)
   player.press(" q")
   _ = player.page_at((80, 24))
-  player.press("\x1b[H{down_arrow.repeat(19)}")
+  player.press("{home_key}{down_arrow.repeat(19)}")
   expect player.page_at((80, 24))[0].starts_with("Line 20 ") and player.page_at((80, 24)).has("b")
   player.press("p")
   player.session.resize((70, 24))
@@ -898,7 +894,7 @@ test "a key keeps my place while the panel has no room for a line" {
   var player = Player(script_n)
   player.session.resize((48, 24))
   player.press(" q")
-  player.press(each(down_arrow.repeat(100), "\x1b[F"))
+  player.press(each(down_arrow.repeat(100), end_key))
   page = player.page_at((48, 24))
   _ = player.page_at((100, each(0..=3)))
   player.press("x")

@@ -6,6 +6,7 @@ import tasks
 import unix { FakeTerminal }
 import extra/tui
 import ./cells
+import ./keyboard { all_keys, down_arrow, key_from, left_arrow, right_arrow }
 
 with Env = FakeEnv.new(),
   Fs, Disk = FakeDisk.new(),
@@ -163,7 +164,7 @@ test "the act and the review have the menu's title" {
     Env.arguments.push(path)
   }
 
-  Stdin.after(1s, "\x1b[B\r")
+  Stdin.after(1s, "{down_arrow}\r")
   Stdin.after(10s, "q")
   expect main() == 0
   frames = Stdout.write_unbuffered.calls.map(call => copy call.args.data)
@@ -450,7 +451,7 @@ test "Alt and a key leaves either review as it was, and Esc alone closes it" {
   )
   Stdin.after(1s, "\r")
   if practice != "" { Stdin.after(10s, practice) }
-  for at, key in ["f", "b", "\x1b[C", "q", "r", "\r", "\x1b"] {
+  for at, key in ["f", "b", right_arrow, "q", "r", "\r", "\x1b"] {
     Stdin.after(21s + 1s * at, "\x1b{key}")
   }
 
@@ -460,23 +461,6 @@ test "Alt and a key leaves either review as it was, and Esc alone closes it" {
   expect review.contains(heading) and review.contains("Slip 1 of 3: It needed a fresh gesture.")
   for second in 21..30 { expect screen_at(screens, 1s * second + 500ms) == review }
   expect screen_at(screens, 31s).contains(next)
-}
-
-// What a terminal sends for the arrows, Home, End, Page Down, Shift-Tab, F1 and the keypad's 5,
-// which the parser has no name for, and for two keys that aren't ASCII.
-const long_keys: List<Text> = [
-  "\x1b[A", "\x1b[B", "\x1b[C", "\x1b[D", "\x1bOC", "\x1b[H", "\x1b[F", "\x1b[6~", "\x1b[Z",
-  "\x1bOP", "\x1b[E", "é", "人",
-]
-
-const all_keys: List<Text> = List.filled_by(128, code => "{Char(u8(code))}") + long_keys
-
-// The keys that mean something to the game or to the parser are drawn more often.
-const telling_keys: List<Text> = ["\x1b", "\r", " ", "q", "r", "P", "[", "O", "\x03"] + long_keys
-
-fn key_from(choice: u8, is_telling: Bool) -> Text {
-  keys = if is_telling { telling_keys } else { all_keys }
-  keys[choice % keys.size]
 }
 
 type AltDelay = Int where 0 <= it < 50
@@ -515,7 +499,7 @@ test "off stage, Esc and any key within 50 ms do nothing, and the next key works
     time += gap + delay
   }
 
-  Stdin.after(time + 100ms, "\x1b[B")
+  Stdin.after(time + 100ms, down_arrow)
   screens = screens_until(time + 2s)
   before = screen_at(screens, 29s)
   expect screens.all(((drawn, screen)) => not (29s < drawn < time + 100ms) or screen == before)
@@ -555,7 +539,7 @@ test "a slow frame between reading an Esc and acting on it doesn't change what i
   name_a_file("a big map")
   go_to(:review)
   (keys, screen) = each(("\x1b", "Tonight's bill"), ("\x1b\x1b", "Slip 2"), ("\x1bP", "Slip 2"))
-  Stdin.after(20s, "\x1b[C{keys}")
+  Stdin.after(20s, "{right_arrow}{keys}")
   screens = screens_until(30s, [Stall { start: 19s, end: 20s + each(100ms, 3s) }])
   expect screen_at(screens, 29s).contains(screen)
 }
@@ -625,7 +609,7 @@ test "the menu times a script at each pace, and a long title is cut only on stag
   name = "the-very-long-second-half-of-my-act.txt"
   Fs.files[name] = copy "b{"x".repeat(999)}".bytes
   Env.arguments = [name]
-  (sideways, time) = each(("\x1b[D", "2:05"), ("", "1:30"), ("\x1b[C", "1:10"))
+  (sideways, time) = each((left_arrow, "2:05"), ("", "1:30"), (right_arrow, "1:10"))
   if sideways != "" { Stdin.after(1s, sideways) }
   Stdin.after(3s, "\r")
   Stdin.after(5s, " q")
@@ -666,7 +650,7 @@ test "Alt and a key between two resizes doesn't take my place afresh, as the key
     ("f", "Line 150 is a sentence that runs", "to forty."),
   )
   Stdin.after(1s, "\r q")
-  Stdin.after(5s, "\x1b[B".repeat(299))
+  Stdin.after(5s, down_arrow.repeat(299))
   resize_after(10s, (80, 24))
   Stdin.after(11s, key)
   resize_after(12s, (70, 24))

@@ -4,6 +4,7 @@ import extra/tui { Frame, Style }
 import ./app { App }
 import ./cells { Cell }
 import ./controls
+import ./keyboard { down_arrow, end_key, home_key, left_arrow, right_arrow, up_arrow }
 import ./menu { Menu }
 import ./passage { lead_in }
 import ./reason
@@ -227,7 +228,7 @@ fn expect_whole_account(steps: [Step], size: (Int, Int)) {
   var player = play(steps)
   player.session.resize(size)
   _ = player.press("")
-  var window = page(player.press("\x1b[H"))
+  var window = page(player.press(home_key))
   expect window.size >= 3
 
   performance = samples.perform(steps, steps.size)
@@ -237,7 +238,7 @@ fn expect_whole_account(steps: [Step], size: (Int, Int)) {
   length = (rows.find_last_where(row => not cells.text(row).is_blank()) else 0) + 1
   for first in 0..=max(length - window.size, 0) {
     expect window == rows[first..first + window.size]
-    window = page(player.press("\x1b[B"))
+    window = page(player.press(down_arrow))
   }
 }
 
@@ -291,13 +292,13 @@ fn expect_chosen(frame: Frame, steps: [Step], performance: Performance, index: S
   }
 }
 
-table Move   | keys: Str                        | step: Int {
-  next       | "\x1b[C"                         | 1
-  previous   | "\x1b[D"                         | -1
-  far_on     | "\x1b[C\x1b[C\x1b[C\x1b[C\x1b[C" | 5
-  from_top   | "\x1b[H\x1b[C"                   | 1
-  from_end   | "\x1b[F\x1b[D"                   | -1
-  from_below | "\x1b[B\x1b[B\x1b[C"             | 1
+table Move   | keys: Text                         | step: Int {
+  next       | right_arrow                        | 1
+  previous   | left_arrow                         | -1
+  far_on     | right_arrow.repeat(5)              | 5
+  from_top   | home_key + right_arrow             | 1
+  from_end   | end_key + left_arrow               | -1
+  from_below | down_arrow.repeat(2) + right_arrow | 1
 }
 
 type Moves = List<Move> where it.size <= 20
@@ -327,7 +328,7 @@ test "each slip in turn comes into view on the smallest screens" {
   player.session.resize((each(22, 48, 80), each(8..=12)))
   for index in 0..performance.slips.size {
     expect_chosen(
-      player.press(if index == 0 { "" } else { Move.next.keys }),
+      player.press(if index == 0 { "" } else { right_arrow }),
       steps,
       performance,
       index,
@@ -338,7 +339,7 @@ test "each slip in turn comes into view on the smallest screens" {
 test "choosing a slip that's in view doesn't scroll" {
   performance = samples.perform_text("one\nb\nb\n{"and on\n".repeat(30)}", [])
   var review = Review(performance), session = ui.Session.new((80, 24))
-  for keys in ["", Move.next.keys, Move.previous.keys] {
+  for keys in ["", right_arrow, left_arrow] {
     session.send_keys(keys)
     expect cells.text(page(review.draw(edit session))[0]).starts_with("one")
   }
@@ -435,7 +436,7 @@ fn expect_place_kept(phrases: [samples.Phrase], is_practice: Bool, actions: [Act
   steps = samples.steps(phrases + [busy_phrase; 6])
   var performance = samples.perform(steps, steps.size), player = play(steps)
   if is_practice and performance.slips.last() is some(slip) {
-    _ = player.press("{Move.next.keys.repeat(performance.slips.size)}p ")
+    _ = player.press("{right_arrow.repeat(performance.slips.size)}p ")
     player.wait(70)
     performance = samples.practice(performance, slip.at, [])
   }
@@ -443,7 +444,7 @@ fn expect_place_kept(phrases: [samples.Phrase], is_practice: Bool, actions: [Act
   var size: (Int, Int) = (80, 12)
   player.session.resize(size)
   _ = player.press("")
-  var window = page(player.press("\x1b[H"))
+  var window = page(player.press(home_key))
   var reader = Reader {
     performance,
     layout: Layout(window[0].size - 1),
@@ -461,11 +462,11 @@ fn expect_place_kept(phrases: [samples.Phrase], is_practice: Bool, actions: [Act
         _ = player.press("")
       }
       :scroll(rows) => if rows != 0 {
-        _ = player.press((if rows < 0 { "\x1b[A" } else { "\x1b[B" }).repeat(rows.abs()))
+        _ = player.press((if rows < 0 { up_arrow } else { down_arrow }).repeat(rows.abs()))
         reader.scroll(rows, window.size)
       }
       :next_slip => {
-        _ = player.press(Move.next.keys)
+        _ = player.press(right_arrow)
         reader.scroll(0, window.size)
         reader.chosen = min(reader.chosen + 1, max(performance.slips.size - 1, 0))
         seeks_choice = true

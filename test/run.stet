@@ -6,6 +6,9 @@ import settings
 import tasks
 import extra/tui
 
+const right_arrow = "\x1b[C"
+const end_key = "\x1b[F"
+
 // Plays the program's output on `screen`, which is a terminal emulator, until that shows `text`.
 fn wait_for(terminal: net.Conn, edit screen: tui.Pane, text: Str) {
   while not screen.frame(0).text().contains(text) {
@@ -41,8 +44,8 @@ fn main() {
     ("", "Slips: 2"),
     (" qqq", "2 slips so far"),
     ("", "─ Ada Bert Cleo Dot Enzo Finn"),
-    ("\x1b[F", "FINIS"),
-    ("\x1b[C", "Slip 2 of 2"),
+    (end_key, "FINIS"),
+    (right_arrow, "Slip 2 of 2"),
     ("", "│ Boo! I said"),
     ("p", "Paused"),
     (" ", "Practice: 1 slip, where the performance had 1."),
