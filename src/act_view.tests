@@ -1,54 +1,23 @@
 import extra/tui { Frame }
 import ./cells { Cell }
 import ./passage { lead_in }
+import ./player { Player, tiny_screen }
 import ./samples { Phrases, Piece }
-import ./script { Script }
 import ./spectator { Spectator }
 
-type Player { act: Act, session: ui.Session, has_ended: Bool = false }
-
 // Starts a performance of the text, and waits until its first glyph is next.
-fn Player.new(text: Str, size: (Int, Int) = (80, 24)) -> Player {
-  var player = Player {
-    act: Act(Frozen.of(Script("Test", text)), :steady),
-    session: ui.Session.new(size),
-  }
-
-  _ = player.screen()
+fn at_first_glyph(text: Str, size: (Int, Int) = (80, 24)) -> Player {
+  var player = Player(text, size)
   player.wait(lead_in)
   player
 }
 
-fn Player.screen(edit self) -> Frame {
-  @session.render((edit provider) => with ui.View = edit provider {
-    if show(edit @act, is_practice: false) { @has_ended = true }
-  })
-}
-
-fn Player.press(edit self, keys: Str) {
-  @session.send_keys(keys, uses_alt: false)
-  _ = @screen()
-}
-
-fn Player.wait(edit self, beats: Int) {
-  for _ in 0..beats {
-    @session.advance(90ms)
-    _ = @screen()
-  }
-}
-
-fn Player.sees(edit self, text: Str) -> Bool { @screen().text().contains(text) }
-
-fn Player.text_in(edit self, style: tui.Style) -> Text {
-  @screen()
-    .runs()
-    .flat_map(row => row.filter(run => run.style == style))
-    .map(run => run.text)
-    .join("")
+fn Player.text_in(self, style: tui.Style) -> Text {
+  @frame.runs().flat_map(row => row.filter(run => run.style == style)).map(run => run.text).join("")
 }
 
 test "the script scrolls one column on each beat" {
-  var player = Player("Hello")
+  var player = at_first_glyph("Hello")
   player.wait(1)
   expect player.sees("\n{" ".repeat(26)}Hello") and player.sees("\n{"─".repeat(26)}▼")
   player.wait(1)
@@ -56,7 +25,7 @@ test "the script scrolls one column on each beat" {
 }
 
 test "marked letters are lit, and turn green once they're covered" {
-  var player = Player("A lamb, a Pig")
+  var player = at_first_glyph("A lamb, a Pig")
   expect player.text_in(look.lit(look.exposed)) == "mbP"
   player.press("j")
   expect player.text_in(look.lit(look.safe)) == "mb"
@@ -69,13 +38,13 @@ test "marked letters are lit, and turn green once they're covered" {
 }
 
 test "J, K and L make the gestures, in either case" {
-  var player = Player("Hello")
+  var player = at_first_glyph("Hello")
   player.press(each("jkl", "JKL"))
-  expect player.act.performance.audience.cues.map(cue => cue.gesture) == Gesture.all
+  expect player.performance().audience.cues.map(cue => cue.gesture) == Gesture.all
 }
 
 test "the dummy is seen to make each gesture, and then to stop" {
-  var player = Player("Hello")
+  var player = at_first_glyph("Hello")
   (key, pose) = each(("j", "██ ))"), ("k", "█ ≡"), ("l", "/\\   /\\"))
   player.press(key)
   expect player.sees(pose)
@@ -84,7 +53,7 @@ test "the dummy is seen to make each gesture, and then to stop" {
 }
 
 test "the stage and the seats show where each spectator is looking" {
-  var player = Player("Hello there, all")
+  var player = at_first_glyph("Hello there, all")
   player.press("j")
   player.wait(10)
   expect player.sees("Ada ┄┄┄┄┄►") and player.sees("◄┄┄┄┄┄ Bert")
@@ -92,18 +61,18 @@ test "the stage and the seats show where each spectator is looking" {
 }
 
 test "each seat shows its own spectator's interest" {
-  var player = Player("Hello")
+  var player = at_first_glyph("Hello")
   player.press("k")
   expect player.sees("J▇ K▁ L▇     J▇ K▁ L▇     J▇ K▃ L▇")
 }
 
 test "a small screen still has the script and the keys" {
-  var player = Player("Hello", (48, each(8, 13, 14, 18)))
+  var player = at_first_glyph("Hello", (48, each(8, 13, 14, 18)))
   expect player.sees("Hello") and player.sees("Eyebrow lift") and player.sees("pause")
 }
 
 test "a gauge drains when its gesture is made" {
-  var player = Player("Hello")
+  var player = at_first_glyph("Hello")
   expect player.sees(" ■■■■■■■■■■■■■■■■")
   player.press("k")
   expect player.sees(" ················")
@@ -112,13 +81,15 @@ test "a gauge drains when its gesture is made" {
 }
 
 test "a pause stops the script and the dummy" {
-  var player = Player("Boo")
+  var player = at_first_glyph("Boo")
   player.press("{each(" ", "\x1b", "q", "Q")}k")
   player.wait(50)
-  expect player.act.performance.beat() == 0 and player.sees("Paused")
+  expect player.performance().beat() == 0 and player.sees("Paused")
   player.press(each(" ", "\x1b"))
   player.wait(1)
-  expect player.sees("Slips: 1") and not player.sees("Paused") and not player.has_ended
+  expect player.sees("Slips: 1")
+    and not player.sees("Paused")
+    and player.app.screen is :act(_, none)
 }
 
 table Pause | starts: Str | ends: Str {
@@ -132,7 +103,7 @@ test "pauses, and the keys that are pressed in them, make no difference" (
   pauses: List<Pause?>,
 ) {
   steps = samples.steps(phrases)
-  var player = Player(samples.script_of(steps).text, (48, 8))
+  var player = at_first_glyph(samples.script_of(steps).text, (48, 8))
   for at, step in steps {
     if step.gesture is some(gesture) { player.press("{controls.key_for(gesture)}") }
     if pauses.get(at) is some(some(pause)) {
@@ -145,44 +116,49 @@ test "pauses, and the keys that are pressed in them, make no difference" (
   }
 
   unpaused = samples.perform(steps, steps.size)
-  expect player.act.performance.audience == unpaused.audience
-  expect player.act.performance.slips == unpaused.slips
+  expect player.performance().audience == unpaused.audience
+  expect player.performance().slips == unpaused.slips
 }
 
 test "a stall doesn't jump over any of the script" {
-  var player = Player("Hello")
-  player.session.advance(1m)
-  _ = player.screen()
-  expect player.act.performance.spoken() == 1
+  var player = at_first_glyph("Hello")
+  player.skip(1m)
+  expect player.performance().spoken() == 1
 }
 
 test "the act ends shortly after its last glyph" {
-  var player = Player("Hello")
+  var player = at_first_glyph("Hello")
   player.wait(4 + lead_out)
-  expect not player.has_ended
+  expect player.app.screen is :act(_, none)
   player.wait(1)
-  expect player.has_ended
+  expect player.app.screen is :review(_, none)
 }
 
 test "one stray q only pauses, and a second walks off" {
-  var player = Player("Hello")
+  var player = at_first_glyph("Hello")
   player.press("q")
-  expect player.act.is_paused and not player.has_ended
+  expect player.act()?.is_paused == true
   player.press("q")
-  expect player.has_ended
+  expect player.app.screen is :review(_, none)
 }
 
 test "wide glyphs keep their shape, and invisible ones get a stand-in" {
-  var player = Player("人形\tb\r\n\u{200b}\x1b[2J")
+  var player = at_first_glyph("人形\tb\r\n\u{200b}\x1b[2J")
   expect player.sees("人形→b↵··[2J")
 }
 
 test "any script can be drawn at any size" (text: Text, columns: u8, rows: u8) {
-  var player = Player(text, (1, 1))
+  var player = at_first_glyph(text, tiny_screen)
   player.press("jkl")
   player.wait(3)
-  player.session.resize((Int(columns), Int(rows)))
-  _ = player.screen()
+  player.resize((Int(columns), Int(rows)))
+
+  // The game gives the act only the middle of a large screen, so it's also drawn on all of one.
+  var act = player.act() else panic("it isn't on stage")
+  var session = ui.Session.new((Int(columns), Int(rows)))
+  _ = session.render((edit provider) => with ui.View = edit provider {
+    _ = show(edit act, is_practice: false)
+  })
 }
 
 // The game is never drawn larger than this.
@@ -192,18 +168,18 @@ type Rows = Size where 8 <= it <= 29
 // Plays the phrases by their keys, and calls `check` after each gesture and each beat.
 fn play_through(phrases: [samples.Phrase], size: (Int, Int), check: fn(Frame, Performance)) {
   steps = samples.steps(phrases)
-  var player = Player(samples.script_of(steps).text, (1, 1))
-  player.session.resize(size)
-  check(player.screen(), player.act.performance)
+  var player = at_first_glyph(samples.script_of(steps).text, tiny_screen)
+  player.resize(size)
+  check(player.frame, player.performance())
   for at, step in steps {
     if step.gesture is some(gesture) {
       player.press("{controls.key_for(gesture)}")
-      check(player.screen(), player.act.performance)
+      check(player.frame, player.performance())
     }
 
-    expect player.act.performance.beat() == at
+    expect player.performance().beat() == at
     player.wait(1)
-    check(player.screen(), player.act.performance)
+    check(player.frame, player.performance())
   }
 }
 
@@ -293,7 +269,7 @@ test "the latest slip is called out, with its own letter and witnesses" (phrases
 }
 
 test "the bar in the heading fills as the script is spoken" {
-  var player = Player("Hello")
+  var player = at_first_glyph("Hello")
   expect not player.sees("Test  █")
   player.wait(2)
   expect player.sees("Test  █") and player.sees("░  Slips")
@@ -423,10 +399,10 @@ test "a gauge says how many letters its key would hide" (phrases: Phrases, colum
 }
 
 test "a gauge is empty while its key is ignored" {
-  var player = Player("Hello")
+  var player = at_first_glyph("Hello")
   player.press("l")
   player.wait(3)
-  expect read_gauge(player.screen(), :eyebrow_lift) == 0
+  expect read_gauge(player.frame, :eyebrow_lift) == 0
   player.wait(1)
-  expect read_gauge(player.screen(), :eyebrow_lift) == 5
+  expect read_gauge(player.frame, :eyebrow_lift) == 5
 }

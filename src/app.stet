@@ -10,10 +10,10 @@ import ./review { Review }
 
 // An act or a review is a practice's exactly when it has an `original`. That's the performance's
 // review, which waits there for the player to return.
-type Screen = menu | act(Act, original: Review?) | review(Review, original: Review?)
+pub type Screen = menu | act(Act, original: Review?) | review(Review, original: Review?)
 
 // The menu outlasts its screen, so that it remembers what was chosen.
-pub type App { menu: Menu, screen: Screen = :menu }
+pub type App { menu: Menu, pub readonly screen: Screen = :menu }
 
 pub fn App.new(take menu: Menu) -> App { App { menu } }
 

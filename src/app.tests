@@ -2,46 +2,9 @@ import ./audience { Audience }
 import ./keyboard { down_arrow, end_key, home_key, left_arrow, right_arrow, up_arrow }
 import ./passage { lead_in }
 import ./performance { lead_out }
+import ./player { Player, after_performing, after_standing_still, tiny_screen }
 import ./samples { Gaps, Press, Taps, script_s }
-import ./script { Script }
 import ./spectator { Gesture }
-
-type Player { app: App, session: ui.Session }
-
-// Starts a performance of the text.
-fn Player.new(text: Str) -> Player {
-  var player = Player {
-    app: App(Menu([Script("Test", text), Script("Encore", "One more")], :steady)),
-    session: ui.Session.new((80, 24)),
-  }
-
-  player.press("\r")
-  player
-}
-
-fn Player.screen(edit self) -> Text {
-  @session.render((edit provider) => with ui.View = edit provider { @app.show() }).text()
-}
-
-fn Player.sees(edit self, text: Str) -> Bool { @screen().contains(text) }
-
-fn Player.press(edit self, keys: Str) {
-  @session.send_keys(keys, uses_alt: false)
-  _ = @screen()
-}
-
-fn Player.wait(edit self, beats: Int) {
-  for _ in 0..beats {
-    @session.advance(90ms)
-    _ = @screen()
-  }
-}
-
-fn after_standing_still(text: Str) -> Player {
-  var player = Player(text)
-  player.wait(lead_in + text.size + lead_out)
-  player
-}
 
 test "the review shows the script, with each slip and its witnesses" {
   var player = Player("By a lamp")
@@ -97,7 +60,7 @@ test "every slip can be scrolled to, even on a line that's taller than the scree
 test "the review is wrapped again after a resize" {
   var player = after_standing_still("one two three four five six seven")
   expect player.sees("four five")
-  player.session.resize((40, 24))
+  player.resize((40, 24))
   expect not player.sees("four five") and player.sees("five six seven")
 }
 
@@ -107,13 +70,6 @@ test "a late gesture doesn't close the review, and r starts afresh" {
   expect player.sees("3 slips")
   player.press("r")
   expect player.sees("Slips: 0")
-}
-
-fn Player.wait_for(edit self, time: Duration) {
-  for _ in 0..time.ms() / 5 {
-    @session.advance(5ms)
-    _ = @screen()
-  }
 }
 
 test "Esc and Q that come just too late to pause don't close the review" {
@@ -173,8 +129,7 @@ test "trying again keeps the script and the pace that were chosen, and nothing e
   (down, text) = each(("", "Bump"), (down_arrow, "One more"))
   (sideways, beat) = each((left_arrow, 125ms), ("", 90ms), (right_arrow, 70ms))
   (walks_off, key) = each((true, "r"), (false, "R"))
-  var player = Player("Bump")
-  player.session.resize((48, 8))
+  var player = Player("Bump", (48, 8))
   player.press(" q\r{down}{sideways}\r")
   for _ in 0..2 {
     player.press("jkl")
@@ -194,7 +149,7 @@ test "Esc leads from the review to the menu, and Q quits from either" {
   var player = after_standing_still("Bump")
   player.wait_for(1.1s)
   if each(false, true) {
-    player.session.send_keys("\x1b", uses_alt: false)
+    player.press("\x1b")
     expect player.sees("Tonight's bill")
   }
 
@@ -230,12 +185,10 @@ test "the review and the menu count the marked letters, and the verdict goes by 
 }
 
 test "any review can be drawn at any size" (text: Text, columns: u8, rows: u8) {
-  var player = Player("b{text}")
-  player.session.resize((1, 1))
+  var player = Player("b{text}", tiny_screen)
   player.wait(lead_in + 5)
   if player.app.screen is :act(_, none) { player.press(" q") }
-  player.session.resize((Int(columns), Int(rows)))
-  _ = player.screen()
+  player.resize((Int(columns), Int(rows)))
   expect player.app.screen is :review(_, none)
   if columns >= 22 and rows >= 8 { expect player.sees("│ b") }
 }
@@ -252,13 +205,12 @@ test "the menu chooses another script and pace" {
 test "a small menu still lists the scripts" {
   var player = after_standing_still("Bump")
   player.press("\r")
-  player.session.resize((each(40, 76), each(10, 23)))
+  player.resize((each(40, 76), each(10, 23)))
   expect player.sees("Encore")
 }
 
 test "the game is centered on a large terminal" {
-  var player = Player("Bump")
-  player.session.resize((200, 60))
+  var player = Player("Bump", (200, 60))
   expect player.screen().lines()[16].starts_with("{" ".repeat(50)} Test")
 }
 
@@ -268,7 +220,7 @@ test "no keys alter the script or move it along" (choices: List<u8>) {
     beat = if player.app.screen is :act(act, none) { act.performance.beat() } else { -lead_in }
     events = player.session.active_events()
     player.session.send_event(events[choice % events.size])
-    _ = player.screen()
+    player.draw()
     if player.app.screen is :act(act, none) {
       expect act.performance.beat() == beat and act.performance.script.text is "A bump" | "One more"
     }
@@ -277,31 +229,9 @@ test "no keys alter the script or move it along" (choices: List<u8>) {
   }
 }
 
-fn Player.act(self) -> Act? {
-  if @app.screen is :act(act, _) { act } else { none }
-}
-
-// Plays on until the act ends or this beat is next, and presses the keys on the way.
-fn Player.perform(edit self, presses: [Press], end: Int? = none) {
-  while @act() is some(act) and end != act.performance.beat() {
-    now = act.performance.beat()
-    for (beat, gesture) in presses {
-      if beat == now { @press("{controls.key_for(gesture)}") }
-    }
-
-    @wait(1)
-  }
-}
-
-fn after_performing(text: Str, presses: [Press]) -> Player {
-  var player = Player(text)
-  player.perform(presses)
-  player
-}
-
 test "the review shows a late gesture, and says how late it was" {
   var player = after_performing("a big map", [(3, :head_turn), (4, :head_turn)])
-  player.session.resize(each((80, 24), (48, 8)))
+  player.resize(each((80, 24), (48, 8)))
   expect player.sees("\n│    J      ") and player.sees("\n│ a big map")
   expect player.sees("Slip 1 of 1: J came 1 beat late.")
 }
@@ -336,14 +266,6 @@ test "a stale kick is seen by those whom it bores" {
   expect player.sees("─ Ada Bert    ") and player.sees("Slip 1 of 3: K was stale.")
   player.press(right_arrow)
   expect player.sees("Slip 2 of 3: It needed a fresh gesture.")
-}
-
-fn Player.beat(self) -> Int? { @act()?.performance.beat() }
-
-// Presses P or R, then Space, and plays the practice to its end.
-fn Player.practice(edit self, presses: [Press], key: Str = "p") {
-  @press("{key} ")
-  @perform(presses)
 }
 
 test "P opens a paused practice, which plays the passage and nothing beyond it" {
@@ -412,10 +334,7 @@ test "a practice goes on past where I walked off, and can be walked off too" {
   expect player.sees("Practice: 3 slips. The performance ended early.") and player.sees("a big map")
   player.press("rq")
   expect player.sees("You walked off before the end.") and not player.sees("Practice:")
-
-  frame =
-    player.session.render((edit provider) => with ui.View = edit provider { player.app.show() })
-  expect frame.runs().any(row => row.any(run => run.text == "a big map" and run.style.dim))
+  expect player.frame.runs().any(row => row.any(run => run.text == "a big map" and run.style.dim))
 }
 
 test "a practice has the performance's pace" {
@@ -452,14 +371,14 @@ test "Q and Esc wait for a second in a practice's review, and again after the re
 
 test "the smallest screen has both reviews' keys, and a practice's whole heading" {
   var player = after_standing_still("a big map")
-  player.session.resize((48, 8))
+  player.resize((48, 8))
   expect player.sees("←→ p practice  r try again  enter menu  q quit")
   player.practice([])
   expect player.sees("Practice: 3 slips, where the performance had 3.")
   expect player.sees("←→ p or r try again  enter or esc back  q quit")
 
   player = after_standing_still("b".repeat(12))
-  player.session.resize((48, 8))
+  player.resize((48, 8))
   player.practice([])
   expect player.screen()
     .words()
@@ -470,7 +389,7 @@ test "the smallest screen has both reviews' keys, and a practice's whole heading
 
 test "a review that's scrolled to the middle of a line is just the same after a practice" {
   var player = after_standing_still("b\nb\nb\nb\nb\nz")
-  player.session.resize((48, 12))
+  player.resize((48, 12))
   player.press(each(right_arrow.repeat(4), "{right_arrow}{down_arrow}"))
   review = player.screen()
   expect review.contains("╮\n│ └─")
@@ -489,10 +408,9 @@ test "no practice changes the performance's review, or the next practice" (
   choice: u8,
   tries: Tries,
 ) {
-  var player = Player("b" + samples.spaced_letters(gaps).replace("b", "b\n"))
-  player.session.resize((1, 1))
+  var player = Player("b" + samples.spaced_letters(gaps).replace("b", "b\n"), tiny_screen)
   player.perform(samples.presses(taps))
-  player.session.resize((48, 12))
+  player.resize((48, 12))
   player.press(right_arrow.repeat(choice % 8))
   review = player.screen()
   if not review.contains("Slip ") { return }
@@ -519,14 +437,9 @@ test "no practice changes the performance's review, or the next practice" (
   expect player.screen() == review
 }
 
-// Lets the review's first second pass.
-fn Player.read(edit self) {
-  @wait(1)
-  @session.advance(3s)
-  _ = @screen()
+fn footer_of(player: Player) -> Text {
+  player.screen().lines().last() else panic("the screen is blank")
 }
-
-fn Player.footer(edit self) -> Text { @screen().lines().last() else panic("the screen is blank") }
 
 test "Space opens the chosen slip's practice paused, and another Space starts it" {
   var player = after_standing_still("a big map")
@@ -543,7 +456,7 @@ test "Space opens the chosen slip's practice paused, and another Space starts it
 
 test "in a performance's review, Space does just what P does" {
   var player = after_standing_still("b\nb\nb\nb\nb\nz")
-  player.session.resize((48, 12))
+  player.resize((48, 12))
   player.read()
   player.press("{right_arrow.repeat(each(0, 1, 4))}{down_arrow}")
   var screens = List<(Text, Text)>()
@@ -565,7 +478,7 @@ test "without slips, Space leaves a performance's review as it is, and isn't in 
   screen = player.screen()
   player.press(" ")
   expect player.screen() == screen and screen.contains("0 slips")
-  expect player.footer() == "↑↓ scroll  r try again  enter menu  q quit"
+  expect footer_of(player) == "↑↓ scroll  r try again  enter menu  q quit"
 }
 
 test "Space does nothing in the menu" {
@@ -602,9 +515,10 @@ test "either review's footer is one row with every key, and names Space from 80 
   for (narrow, wide) in keys {
     player.read()
     for columns in 48..=120 {
-      player.session.resize((columns, if columns < 80 { 8 } else { 24 }))
+      player.resize((columns, if columns < 80 { 8 } else { 24 }))
       arrows = if columns < 63 { "↑↓←→ " } else { "↑↓ scroll  ←→ slip  " }
-      expect player.footer().trim() == "{arrows}{if columns < 80 { narrow } else { wide }}  q quit"
+      expect footer_of(player).trim()
+        == "{arrows}{if columns < 80 { narrow } else { wide }}  q quit"
     }
 
     player.practice([(35, :kick)])
@@ -634,7 +548,7 @@ test "Space drills a passage without a pause, whatever the last try came to" {
 
   // There's no slip to choose.
   player.read()
-  expect player.footer() == "↑↓ scroll  space replay  p or r try again  enter or esc back  q quit"
+  expect footer_of(player) == "↑↓ scroll  space replay  p or r try again  enter or esc back  q quit"
   player.press(" ")
   expect player.beat() == 10 and not player.sees("Paused")
   player.wait(10)
@@ -711,8 +625,7 @@ test "the same gestures give a practice the same slips, whether Space, P or R be
   choice: u8,
   practice_taps: Taps,
 ) {
-  var player = Player("b" + samples.spaced_letters(gaps))
-  player.session.resize((1, 1))
+  var player = Player("b" + samples.spaced_letters(gaps), tiny_screen)
   player.perform(samples.presses(taps))
   player.press(right_arrow.repeat(choice % 8))
   :review(original, none) = player.app.screen else panic("it isn't in the review")
@@ -773,7 +686,7 @@ test "a practice isn't compared with letters that I never spoke" {
   player.press(" q")
   player.read()
   player.practice([])
-  player.session.resize(each((80, 24), (48, 8)))
+  player.resize(each((80, 24), (48, 8)))
   expect player.sees(heading)
 }
 
@@ -782,7 +695,7 @@ const script_n: Text =
 
 // The text of each row in the panel, at this size.
 fn Player.page_at(edit self, size: (Int, Int)) -> List<Text> {
-  @session.resize(size)
+  @resize(size)
   rows = @screen().lines().filter(line => line.starts_with("│"))
   rows.map(row => copy row.replace("│", "").replace("┃", "").replace("█", "").trim())
 }
@@ -800,8 +713,7 @@ test "resizing keeps the line at the top of a review" {
 }
 
 test "resizing again keeps to the same character, unless a key came between" {
-  var player = Player(script_n)
-  player.session.resize((70, 24))
+  var player = Player(script_n, (70, 24))
   player.press(" q")
   player.read()
   player.press(down_arrow.repeat(299))
@@ -814,17 +726,16 @@ test "resizing again keeps to the same character, unless a key came between" {
   expect player.page_at((80, 24))[0] == "Line 150 is a sentence that runs to forty."
   expect player.page_at((70, 24))[..2] == rows[1..]
 
-  _ = player.page_at((80, 24))
+  player.resize((80, 24))
   player.press(each("x", "{down_arrow}{up_arrow}"))
   expect player.page_at((70, 24))[..3] == rows
 }
 
 test "a key that waits out the first second still takes my place afresh" {
-  var player = Player(script_n)
-  player.session.resize((70, 24))
+  var player = Player(script_n, (70, 24))
   player.press(" q{down_arrow.repeat(3)}")
   expect player.page_at((70, 24))[0] == "forty."
-  _ = player.page_at((80, 24))
+  player.resize((80, 24))
   player.press(each("q", " ", "\x1b"))
   expect player.page_at((70, 24))[0] == "Line 2 is a sentence that runs to"
 }
@@ -832,15 +743,14 @@ test "a key that waits out the first second still takes my place afresh" {
 test "a resize during a practice keeps my place, unless the chosen slip is then out of view" {
   (line, top) = each((22, "Line 20 is a sentence that runs"), (32, "b"))
   lines = script_n.lines()
-  var player = Player("{lines[..line].join("\n")}\nb\n{lines[line..].join("\n")}")
-  player.session.resize((1, 1))
+  var player = Player("{lines[..line].join("\n")}\nb\n{lines[line..].join("\n")}", tiny_screen)
   player.wait(lead_in + 43 * line)
   player.press(" q")
-  _ = player.page_at((80, 24))
+  player.resize((80, 24))
   player.press("{home_key}{down_arrow.repeat(19)}")
   expect player.page_at((80, 24))[0].starts_with("Line 20 ") and player.page_at((80, 24)).has("b")
   player.press("p")
-  player.session.resize((70, 24))
+  player.resize((70, 24))
   player.press("q\r")
   expect player.page_at((70, 24))[0] == top
 }
@@ -891,12 +801,11 @@ test "choosing a slip brings its line's row of gestures back into view" {
 }
 
 test "a key keeps my place while the panel has no room for a line" {
-  var player = Player(script_n)
-  player.session.resize((48, 24))
+  var player = Player(script_n, (48, 24))
   player.press(" q")
   player.press(each(down_arrow.repeat(100), end_key))
   page = player.page_at((48, 24))
-  _ = player.page_at((100, each(0..=3)))
+  player.resize((100, each(0..=3)))
   player.press("x")
   expect player.page_at((48, 24)) == page
 }

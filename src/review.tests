@@ -1,12 +1,10 @@
 // These tests read the review off the screen, as a player would.
 import unicode
 import extra/tui { Frame, Style }
-import ./app { App }
 import ./cells { Cell }
 import ./controls
 import ./keyboard { down_arrow, end_key, home_key, left_arrow, right_arrow, up_arrow }
-import ./menu { Menu }
-import ./passage { lead_in }
+import ./player { after_steps }
 import ./reason
 import ./samples { Phrases, Step }
 
@@ -192,43 +190,13 @@ test "the tally is of each spectator's own sightings" (phrases: Phrases) {
   expect text.contains("Seen by: {tally.join(", ")}\n") == not performance.slips.is_empty()
 }
 
-// The whole game, since its margins and its footer take room from the review.
-type Player { app: App, session: ui.Session }
-
-fn Player.press(edit self, keys: Str) -> Frame {
-  @session.send_keys(keys)
-  @session.render((edit provider) => with ui.View = edit provider { @app.show() })
-}
-
-fn Player.wait(edit self, beats: Int) {
-  for _ in 0..beats {
-    @session.advance(90ms)
-    _ = @press("")
-  }
-}
-
-// Plays the steps by their keys, on a tiny screen for speed, and then leaves the stage.
-fn play(steps: [Step]) -> Player {
-  menu = Menu([samples.script_of(steps)], :steady)
-  var player = Player { app: App(menu), session: ui.Session.new((1, 1)) }
-  _ = player.press("\r")
-  player.wait(lead_in)
-  for step in steps {
-    if step.gesture is some(gesture) { _ = player.press("{controls.key_for(gesture)}") }
-    player.wait(1)
-  }
-
-  _ = player.press(" q")
-  player
-}
-
 // Scrolls down from the top a row at a time, and expects each screen to be the next window on the
-// whole page.
+// whole page. It plays the whole game, whose margins and footer take room from the review.
 fn expect_whole_account(steps: [Step], size: (Int, Int)) {
-  var player = play(steps)
-  player.session.resize(size)
-  _ = player.press("")
-  var window = page(player.press(home_key))
+  var player = after_steps(steps)
+  player.resize(size)
+  player.press(home_key)
+  var window = page(player.frame)
   expect window.size >= 3
 
   performance = samples.perform(steps, steps.size)
@@ -238,7 +206,8 @@ fn expect_whole_account(steps: [Step], size: (Int, Int)) {
   length = (rows.find_last_where(row => not cells.text(row).is_blank()) else 0) + 1
   for first in 0..=max(length - window.size, 0) {
     expect window == rows[first..first + window.size]
-    window = page(player.press(down_arrow))
+    player.press(down_arrow)
+    window = page(player.frame)
   }
 }
 
@@ -262,9 +231,9 @@ test "the smallest screens that the game is played on have the whole account" {
 }
 
 test "a short screen keeps the verdict and the count" {
-  var player = play(samples.steps([busy_phrase; 6]))
-  player.session.resize((48, each(8..=14)))
-  text = player.press("").text()
+  var player = after_steps(samples.steps([busy_phrase; 6]))
+  player.resize((48, each(8..=14)))
+  text = player.screen()
   expect text.contains("Silence.") and text.contains("24 slips in 30 marked letters.")
 }
 
@@ -312,27 +281,24 @@ test "the chosen slip stands out and is in view, with its reason" (
   steps = samples.steps(phrases)
   performance = samples.perform(steps, steps.size)
   if performance.slips.is_empty() { return }
-  var player = play(steps), index = 0
-  player.session.resize((columns, rows))
-  expect_chosen(player.press(""), steps, performance, index)
+  var player = after_steps(steps), index = 0
+  player.resize((columns, rows))
+  expect_chosen(player.frame, steps, performance, index)
   for move in moves {
     index = (index + move.step).clamp(0, performance.slips.size - 1)
-    expect_chosen(player.press(move.keys), steps, performance, index)
+    player.press(move.keys)
+    expect_chosen(player.frame, steps, performance, index)
   }
 }
 
 test "each slip in turn comes into view on the smallest screens" {
   steps = samples.steps([busy_phrase; 6])
   performance = samples.perform(steps, steps.size)
-  var player = play(steps)
-  player.session.resize((each(22, 48, 80), each(8..=12)))
+  var player = after_steps(steps)
+  player.resize((each(22, 48, 80), each(8..=12)))
   for index in 0..performance.slips.size {
-    expect_chosen(
-      player.press(if index == 0 { "" } else { right_arrow }),
-      steps,
-      performance,
-      index,
-    )
+    if index > 0 { player.press(right_arrow) }
+    expect_chosen(player.frame, steps, performance, index)
   }
 }
 
@@ -434,17 +400,17 @@ type Actions = List<Action> where it.size <= 10
 
 fn expect_place_kept(phrases: [samples.Phrase], is_practice: Bool, actions: [Action]) {
   steps = samples.steps(phrases + [busy_phrase; 6])
-  var performance = samples.perform(steps, steps.size), player = play(steps)
+  var performance = samples.perform(steps, steps.size), player = after_steps(steps)
   if is_practice and performance.slips.last() is some(slip) {
-    _ = player.press("{right_arrow.repeat(performance.slips.size)}p ")
+    player.press("{right_arrow.repeat(performance.slips.size)}p ")
     player.wait(70)
     performance = samples.practice(performance, slip.at, [])
   }
 
   var size: (Int, Int) = (80, 12)
-  player.session.resize(size)
-  _ = player.press("")
-  var window = page(player.press(home_key))
+  player.resize(size)
+  player.press(home_key)
+  var window = page(player.frame)
   var reader = Reader {
     performance,
     layout: Layout(window[0].size - 1),
@@ -457,36 +423,33 @@ fn expect_place_kept(phrases: [samples.Phrase], is_practice: Bool, actions: [Act
     match action {
       :resize(width, rows) => size = (width, rows)
       :change_height(rows) => size.1 = rows
-      :shrink_to_nothing_and_back => {
-        player.session.resize((size.0, 1))
-        _ = player.press("")
-      }
+      :shrink_to_nothing_and_back => player.resize((size.0, 1))
       :scroll(rows) => if rows != 0 {
-        _ = player.press((if rows < 0 { up_arrow } else { down_arrow }).repeat(rows.abs()))
+        player.press((if rows < 0 { up_arrow } else { down_arrow }).repeat(rows.abs()))
         reader.scroll(rows, window.size)
       }
       :next_slip => {
-        _ = player.press(right_arrow)
+        player.press(right_arrow)
         reader.scroll(0, window.size)
         reader.chosen = min(reader.chosen + 1, max(performance.slips.size - 1, 0))
         seeks_choice = true
       }
       :other_key => {
-        _ = player.press("x")
+        player.press("x")
         reader.scroll(0, window.size)
       }
       :resize_in_practice(width, rows) => if not is_practice and not performance.slips.is_empty() {
-        _ = player.press("p")
+        player.press("p")
         reader.scroll(0, window.size)
         size = (width, rows)
-        player.session.resize(size)
-        _ = player.press("q\r")
+        player.resize(size)
+        player.press("q\r")
         seeks_choice = true
       }
     }
 
-    player.session.resize(size)
-    window = page(player.press(""))
+    player.resize(size)
+    window = page(player.frame)
     layout = Layout(window[0].size - 1)
     if changes_width or layout != reader.layout {
       reader.layout = layout
