@@ -1,13 +1,9 @@
-fn Audience.wait(edit self, beats: Int) {
-  for _ in 0..beats { @pass_beat() }
-}
-
 fn Audience.holds(self) -> List<Int> { Spectator.all.map(who => @hold_left(who)) }
 
 fn holds_after(first: Gesture, rest: Int, second: Gesture) -> List<Int> {
   var audience = Audience(0)
   audience.see(first)
-  audience.wait(rest)
+  audience.wait_until(rest)
   audience.see(second)
   audience.holds()
 }
@@ -19,13 +15,13 @@ test "everyone starts by watching the performer" {
 test "a gesture draws every eye, and they come back one by one" {
   var audience = Audience(0)
   audience.see(:head_turn)
-  audience.wait(9)
+  audience.wait_until(9)
   expect audience.watchers().is_empty()
-  audience.wait(1)
+  audience.pass_beat()
   expect audience.watchers() == [:ada, :finn]
-  audience.wait(6)
+  audience.wait_until(16)
   expect audience.watchers() == [:ada, :bert, :cleo, :enzo, :finn]
-  audience.wait(1)
+  audience.pass_beat()
   expect audience.watchers() == Spectator.all
 }
 
@@ -47,7 +43,7 @@ test "a gesture that's done to death draws nobody" {
   var audience = Audience(0)
   gesture = each(Gesture.all)
   for _ in 0..20 {
-    audience.wait(5)
+    audience.wait_until(audience.beat + 5)
     audience.see(gesture)
   }
 

@@ -123,16 +123,16 @@ table Folder    | typed: Str {
 }
 
 type Folders = List<Folder> where it.size <= 3
-data TypedPath { is_absolute: Bool, folders: Folders, is_song: Bool }
-type TypedPaths = List<TypedPath> where it.size <= 8
+data SamplePath { is_absolute: Bool, folders: Folders, is_song: Bool }
+type SamplePaths = List<SamplePath> where it.size <= 8
 
-fn TypedPath.text(self) -> Text {
+fn SamplePath.text(self) -> Text {
   root = if @is_absolute { "/" } else { "" }
   "{root}{@folders.map(folder => folder.typed).join("")}{if @is_song { "song" } else { "act" }}"
 }
 
 test "no two files have one title, and no title has a folder that it doesn't need" (
-  typed: TypedPaths,
+  typed: SamplePaths,
 ) {
   run_as_written()
   paths = typed.map(path => path.text())
@@ -318,9 +318,10 @@ table PauseKey | typed: Str {
   space        | " "
 }
 
-type Gap = Int where 0 <= it <= 700
-data Press { gap: Gap, key: PauseKey }
-type Presses = List<Press> where it.size <= 12
+// In milliseconds.
+type Delay = Int where 0 <= it <= 700
+data PauseTap { gap: Delay, key: PauseKey }
+type PauseTaps = List<PauseTap> where it.size <= 12
 
 // The act lasts 43 beats, so the keys may begin at any point in it, or just after it.
 type Beats = Int where 0 <= it <= 45
@@ -328,9 +329,9 @@ type Beats = Int where 0 <= it <= 45
 test "no key that pauses or walks off closes the review before it has been up for a second" (
   pace: Pace,
   beats: Beats,
-  presses: Presses,
+  taps: PauseTaps,
   hiccups: Hiccups,
-  lag: Gap?,
+  lag: Delay?,
 ) {
   run_as_written()
 
@@ -342,9 +343,9 @@ test "no key that pauses or walks off closes the review before it has been up fo
   name_a_file("b")
   Stdin.after(1s, "\r")
   var time = 1s + pace.beat * beats
-  for press in presses {
-    time += Duration.from_ms(press.gap)
-    Stdin.after(time, press.key.typed)
+  for tap in taps {
+    time += Duration.from_ms(tap.gap)
+    Stdin.after(time, tap.key.typed)
   }
 
   // Then the player leans on Q until the game quits.
@@ -360,13 +361,13 @@ test "no key that pauses or walks off closes the review before it has been up fo
   expect (reviews + practice_reviews).all(time_shown => time_shown >= 1s)
 
   // Only Space leads to a practice, and only a practice's review leads back.
-  expect practice_reviews.size <= presses.count(press => press.key is :space)
+  expect practice_reviews.size <= taps.count(tap => tap.key is :space)
   expect 1 <= reviews.size <= 1 + practice_reviews.size
 }
 
 test "leaning on Esc gives a practice's review its second, and then the performance's another" (
   hiccups: Hiccups,
-  lag: Gap?,
+  lag: Delay?,
 ) {
   run_as_written()
   sim.set_max_delay(0ms)  // For the same reason as above.
@@ -386,7 +387,7 @@ test "leaning on Esc gives a practice's review its second, and then the performa
   expect times_on_review("enter menu") is [_, returned] and returned >= 1s
 }
 
-test "leaning on Space gives a practice's review its second" (hiccups: Hiccups, lag: Gap?) {
+test "leaning on Space gives a practice's review its second" (hiccups: Hiccups, lag: Delay?) {
   run_as_written()
   sim.set_max_delay(0ms)  // For the same reason as above.
   (Terminal.columns, Terminal.rows) = (48, 8)
@@ -464,7 +465,7 @@ test "Alt and a key leaves either review as it was, and Esc alone closes it" {
 }
 
 type AltDelay = Int where 0 <= it < 50
-data AltKey { gap: Gap, delay: AltDelay?, is_telling: Bool, key: u8 }
+data AltKey { gap: Delay, delay: AltDelay?, is_telling: Bool, key: u8 }
 type AltKeys = List<AltKey> where it.size <= 12
 
 fn send_after_escape(time: Duration, key: Str, delay: Duration) {
@@ -559,14 +560,14 @@ test "on stage, the key behind an Esc is a key of its own" {
   expect screen_at(screens_until(21s), 20s).contains(outcome)
 }
 
-data StrayKey { gap: Gap, is_telling: Bool, key: u8 }
+data StrayKey { gap: Delay, is_telling: Bool, key: u8 }
 type StrayKeys = List<StrayKey> where it.size <= 12
 
 test "only P, R and Ctrl-C can leave the performance's review within a second of my return" (
   returns_by_escape: Bool,
   strays: StrayKeys,
   hiccups: Hiccups,
-  lag: Gap?,
+  lag: Delay?,
 ) {
   run_as_written()
   sim.set_max_delay(0ms)  // As above.

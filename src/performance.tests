@@ -1,54 +1,39 @@
 import ./model { plain_audience }
-import ./samples { Gaps, Taps, script_s }
-
-// Performs the whole text, and makes each gesture just before its beat.
-fn perform(text: Str, plan: [(Int, Gesture)] = []) -> Performance {
-  var performance = Performance(Frozen.of(Script("", text)))
-  while not performance.is_over() {
-    for (beat, gesture) in plan {
-      if beat == performance.beat() { performance.make(gesture) }
-    }
-
-    performance.speak()
-  }
-
-  performance
-}
+import ./samples { Gap, Gaps, Press, Taps, perform_text, script_s }
 
 fn Performance.slip_positions(self) -> List<Size> { @slips.map(slip => slip.at) }
 
 test "with no gestures, everyone sees every marked letter" {
-  performance = perform("Bad lamp")
+  performance = perform_text("Bad lamp")
   expect performance.slip_positions() == [0, 6, 7]
   expect performance.slips.all(slip => slip.witnesses == Spectator.all)
   expect performance.is_slip(6) and not performance.is_slip(each(-1, 5, 8))
 }
 
 test "a gesture just before a letter hides it, and one just after is too late" {
-  expect perform("Boo", [(0, :kick)]).slips.is_empty()
-  expect perform("Boo", [(1, :kick)]).slip_positions() == [0]
+  expect perform_text("Boo", [(0, :kick)]).slips.is_empty()
+  expect perform_text("Boo", [(1, :kick)]).slip_positions() == [0]
 }
 
 test "after a gesture that's too early, only those who have looked back are witnesses" {
-  expect perform("Boo", [(-6, :eyebrow_lift)]).slips.is_empty()
-  expect perform("Boo", [(-7, :eyebrow_lift)]).slips == [Slip { at: 0, witnesses: [:finn] }]
+  expect perform_text("Boo", [(-6, :eyebrow_lift)]).slips.is_empty()
+  expect perform_text("Boo", [(-7, :eyebrow_lift)]).slips == [Slip { at: 0, witnesses: [:finn] }]
 }
 
 test "a gesture can't be restarted until it's finished, but another can join it" {
-  cues = perform("Hello", [(0, :kick), (0, :head_turn), (3, :kick), (4, :kick)]).audience.cues
+  cues = perform_text("Hello", [(0, :kick), (0, :head_turn), (3, :kick), (4, :kick)]).audience.cues
   expect cues.map(cue => (cue.beat, cue.gesture)) == [(0, :kick), (0, :head_turn), (4, :kick)]
 }
 
 // Some letters, then a gesture, then some more letters and a marked one.
-type Gap = Int where 0 <= it <= 24
-data Phrase { before: Gap, gesture: Gesture, after: Gap }
+data Approach { before: Gap, gesture: Gesture, after: Gap }
 
-test "slips and witnesses agree with a plain model" (phrases: List<Phrase>) {
-  var text = "", plan = List<(Int, Gesture)>()
-  for phrase in phrases {
-    text.add("a".repeat(phrase.before))
-    plan.push((text.size, phrase.gesture))
-    text.add("a".repeat(phrase.after) + "m")
+test "slips and witnesses agree with a plain model" (approaches: List<Approach>) {
+  var text = "", plan = List<Press>()
+  for approach in approaches {
+    text.add("a".repeat(approach.before))
+    plan.push((text.size, approach.gesture))
+    text.add("a".repeat(approach.after) + "m")
   }
 
   var crowd = copy plain_audience, ready_at = [0; 3], expected = List<Slip>()
@@ -64,11 +49,11 @@ test "slips and witnesses agree with a plain model" (phrases: List<Phrase>) {
     for edit one in crowd { one.pass_beat() }
   }
 
-  expect perform(text, plan).slips == expected
+  expect perform_text(text, plan).slips == expected
 }
 
 test "a passage ends with the 20th glyph after its letter, and then 12 silent beats" {
-  var run = perform(script_s).rewound(Passage.around(Script("", script_s), 40)), heard = ""
+  var run = perform_text(script_s).rewound(Passage.around(Script("", script_s), 40)), heard = ""
   expect run.beat() == 10 and run.spoken() == 0
   while not run.is_over() {
     heard.add(run.glyph(run.beat()))
@@ -81,12 +66,12 @@ test "a passage ends with the 20th glyph after its letter, and then 12 silent be
 
 test "a gesture from before the passage still bores, and one from inside it is forgotten" {
   (first, witnesses): (Int, List<Spectator>) = each((9, [:ada, :bert, :cleo]), (10, []))
-  run = samples.practice(perform(script_s, [(first, :kick), (31, :kick)]), 40, [(31, :kick)])
+  run = samples.practice(perform_text(script_s, [(first, :kick), (31, :kick)]), 40, [(31, :kick)])
   expect run.slips_in(40, 41).flat_map(slip => slip.witnesses) == witnesses
 }
 
 test "a gesture from just before the passage still holds, and its key is still ignored" {
-  performance = perform(script_s, [(9, :kick)])
+  performance = perform_text(script_s, [(9, :kick)])
   var run = performance.rewound(Passage.around(performance.script.value, 40))
   run.make(:kick)
   expect run.audience.cues == performance.audience.cues and run.audience.shortest_hold() == 15
@@ -94,7 +79,7 @@ test "a gesture from just before the passage still holds, and its key is still i
 
 test "the same keys on the same beats give a passage the same slips" (gaps: Gaps, taps: Taps) {
   presses = samples.presses(taps)
-  performance = perform(samples.spaced_letters(gaps), presses)
+  performance = perform_text(samples.spaced_letters(gaps), presses)
   for slip in performance.slips {
     expect samples.practice(performance, slip.at, presses).slips
       == performance.slips.filter(other => slip.at - 30 <= other.at <= slip.at + 20)

@@ -303,7 +303,7 @@ test "each slip in turn comes into view on the smallest screens" {
 }
 
 test "choosing a slip that's in view doesn't scroll" {
-  performance = samples.perform_text("one\nb\nb\n{"and on\n".repeat(30)}", [])
+  performance = samples.perform_text("one\nb\nb\n{"and on\n".repeat(30)}")
   var review = Review(performance), session = ui.Session.new((80, 24))
   for keys in ["", right_arrow, left_arrow] {
     session.send_keys(keys)
@@ -312,7 +312,7 @@ test "choosing a slip that's in view doesn't scroll" {
 }
 
 test "the longest reason is whole at 48 columns, up to the 99,999th slip" {
-  var review = Review(samples.perform_text("b".repeat(100_000), []))
+  var review = Review(samples.perform_text("b".repeat(100_000)))
   review.choice = Choice(review.performance.value, 99_998)
   var session = ui.Session.new((48, 8))
   expect review.draw(edit session)

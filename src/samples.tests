@@ -1,6 +1,6 @@
 // Generated scripts and gestures, for the tests that read a screen.
 import ./passage { Passage, lead_in }
-import ./performance { Performance, lead_out }
+import ./performance { Performance }
 import ./script { Script }
 import ./spectator { Gesture }
 
@@ -70,9 +70,9 @@ pub fn perform(steps: [Step], spoken: Size) -> Performance {
 // A key, and the beat that's next when it's pressed.
 pub type Press = (Int, Gesture)
 
-// Plays on until this beat is next, and presses the keys on the way.
-pub fn play_until(edit performance: Performance, presses: [Press], end: Int) {
-  while performance.beat() < end {
+// Plays on to the end of the closing silence, and presses the keys on the way.
+fn play_out(edit performance: Performance, presses: [Press]) {
+  while not performance.is_over() {
     for (beat, gesture) in presses {
       if beat == performance.beat() { performance.make(gesture) }
     }
@@ -82,17 +82,19 @@ pub fn play_until(edit performance: Performance, presses: [Press], end: Int) {
 }
 
 // Performs all of the text, and the silence after it.
-pub fn perform_text(text: Str, presses: [Press]) -> Performance {
+pub fn perform_text(text: Str, presses: [Press] = []) -> Performance {
   var performance = Performance(Frozen.of(Script("Test", text)))
-  play_until(edit performance, presses, performance.script.length() + lead_out)
+  play_out(edit performance, presses)
   performance
 }
 
 // The script that the ticket's cases call S. Its marked letters are 40, 60 and 61.
 pub const script_s: Text = "x".repeat(40) + "b" + "x".repeat(19) + "mp" + "x".repeat(10)
 
+// A number of beats, or of the characters that are spoken in them.
+pub type Gap = Int where 0 <= it <= 24
+
 // Presses that come in bursts and lulls, from the opening silence on, and often on one beat.
-type Gap = Int where 0 <= it <= 24
 pub data Tap { gap: Gap, is_quick: Bool, gesture: Gesture }
 pub type Taps = List<Tap> where it.size <= 16
 
@@ -114,6 +116,6 @@ pub fn spaced_letters(gaps: [Gap]) -> Text { gaps.map(gap => "a".repeat(gap) + "
 // Plays the passage around this letter again, to the end of its closing silence.
 pub fn practice(performance: Performance, letter: Size, presses: [Press]) -> Performance {
   var run = performance.rewound(Passage.around(performance.script.value, letter))
-  play_until(edit run, presses, run.passage.end + lead_out)
+  play_out(edit run, presses)
   run
 }

@@ -1,15 +1,7 @@
 import ./samples { Press }
 
 // Performs the text after one eyebrow lift, which wears off between its 8th and its 13th glyph.
-fn perform(text: Str) -> Performance {
-  var performance = Performance(Frozen.of(Script("", text)))
-  while not performance.is_over() {
-    if performance.beat() == 0 { performance.make(:eyebrow_lift) }
-    performance.speak()
-  }
-
-  performance
-}
+fn after_one_lift(text: Str) -> Performance { samples.perform_text(text, [(0, :eyebrow_lift)]) }
 
 // The rows of each line, without their styles.
 fn page(performance: Performance, layout: Layout) -> List<List<Text>> {
@@ -24,24 +16,25 @@ fn page(performance: Performance, layout: Layout) -> List<List<Text>> {
 
 fn wrapped(text: Str, text_columns: Size) -> List<Text> {
   layout = Layout { text_columns, uses_initials: true }
-  page(samples.perform_text(text, []), layout).map(line => line[0])
+  page(samples.perform_text(text), layout).map(line => line[0])
 }
 
 test "each slip points to its own witnesses, and a hidden letter has none" {
-  expect page(perform("By a lamp, a map"), Layout { text_columns: 16, uses_initials: false }) == [
-    [
-      "L",
-      "By a lamp, a map",
-      "       ││    │ └── Ada Bert Cleo Dot Enzo Finn",
-      "       ││    └──── Ada Bert Cleo Dot Enzo Finn",
-      "       │└─────────────────────────── Enzo Finn",
-      "       └───────────────────────────────── Finn",
-    ],
-  ]
+  expect page(after_one_lift("By a lamp, a map"), Layout { text_columns: 16, uses_initials: false })
+    == [
+      [
+        "L",
+        "By a lamp, a map",
+        "       ││    │ └── Ada Bert Cleo Dot Enzo Finn",
+        "       ││    └──── Ada Bert Cleo Dot Enzo Finn",
+        "       │└─────────────────────────── Enzo Finn",
+        "       └───────────────────────────────── Finn",
+      ],
+    ]
 }
 
 test "a narrow screen has initials, and pointers allow for wide glyphs" {
-  expect page(perform("人形人形人形人形p"), Layout(32))
+  expect page(after_one_lift("人形人形人形人形p"), Layout(32))
     == [["L ", "人形人形人形人形p", "                └─────────── E F"]]
 }
 
@@ -74,23 +67,24 @@ test "ignored keys aren't shown, nor are gestures in the silences" {
   expect lines_with("the cat", [(-1, :kick), (0, :kick), (7, :head_turn)]) == [["the cat"]]
 }
 
-table Piece  | text: Str {
-  letter     | "a"
-  marked     | "B"
-  accented   | "m\u{307}"
-  wide       | "人"
-  space      | " "
-  line_break | "\n"
+// Unlike a samples.Piece, each of these but the line break is drawn just as it's written.
+table PlainGlyph | text: Str {
+  letter         | "a"
+  marked         | "B"
+  accented       | "m\u{307}"
+  wide           | "人"
+  space          | " "
+  line_break     | "\n"
 }
 
 type Columns = Size where 18 <= it <= 130
 
 test "the page has all of the text and every slip, and fits" (
-  pieces: List<Piece>,
+  glyphs: List<PlainGlyph>,
   columns: Columns,
 ) {
-  text = pieces.map(piece => piece.text).join("")
-  performance = perform(text)
+  text = glyphs.map(glyph => glyph.text).join("")
+  performance = after_one_lift(text)
   var lines = page(performance, Layout(columns))
   if not lines.is_empty() { expect lines[0].remove(0).trim_end() == "L" }
   expect lines.map(line => line[0]).join("") == text.replace("\n", "")
