@@ -1,23 +1,10 @@
-// These tests run the real main on a fake terminal. Time is simulated, so waiting takes no time.
 import sim
-import sockets { FakeSignals }
-import system { FakeDisk, FakeEnv, FakeLog, FakeStdin, FakeStdout }
-import tasks
-import unix { FakeTerminal }
-import extra/tui
 import ./cells
 import ./keyboard { all_keys, down_arrow, key_from, left_arrow, right_arrow }
 
-with Env = FakeEnv.new(),
-  Fs, Disk = FakeDisk.new(),
-  Log = FakeLog.new(),
-  Signals = FakeSignals.new(),
-  Stdin = FakeStdin { input: [], stays_open: true },
-  Stdout, Console = FakeStdout.new(),
-  Terminal = FakeTerminal.new()
+with main
 
 test "q quits, and the terminal is put back" {
-  // If the q were lost, the program would rightly keep running.
   run_as_written()
   Stdin.after(1s, "\r ")
   Stdin.after(2s, "q")
@@ -34,7 +21,7 @@ test "Ctrl-C isn't a success, and works in a review's first second too" {
 }
 
 test "the terminal is put back after SIGTERM" {
-  run_as_written()  // If the signal were lost, the program would rightly keep running.
+  run_as_written()
   Signals.after(1s, :term)
   _ = main()
   expect Terminal.mode is :normal and Signals.exit_signal == :term
@@ -53,11 +40,6 @@ test "a piped script is refused, with the reason" {
   Stdin.after(1s, "q")
   expect main() == 1 and Stdout.out.is_empty()
   expect Log.lines.any(line => line.contains("standard input") and line.contains("file"))
-}
-
-fn name_a_file(contents: [u8]) {
-  Fs.files["mine.txt"] = copy contents
-  Env.arguments.push("mine.txt")
 }
 
 test "the player's own script comes first, and is reviewed when it ends" {
@@ -95,10 +77,9 @@ fn menu_titles(paths: [Str]) -> List<Text> {
   }
 
   Stdin.after(1s, "q")
-  expect main() == 0
-  var pane = tui.Pane.new(Terminal.columns, Terminal.rows, 0)
-  for call in Stdout.write_unbuffered.calls { _ = pane.push(call.args.data) }
-  pane.frame(0).text().lines().filter_map(line => {
+  recording = record()
+  expect recording.exit_code == 0
+  recording.screen_at(recording.ended_at).lines().filter_map(line => {
     if line.words().list() is ["│", title, "3", "0:00", "│"] { copy title } else { none }
   })
 }
@@ -159,10 +140,7 @@ test "no two files have one title, and no title has a folder that it doesn't nee
 
 test "the act and the review have the menu's title" {
   run_as_written()
-  for path in ["x/a/act.txt", "x/b/act.txt"] {
-    Fs.files[path] = copy "Bump".bytes
-    Env.arguments.push(path)
-  }
+  for path in ["x/a/act.txt", "x/b/act.txt"] { name_a_file("Bump", path) }
 
   Stdin.after(1s, "{down_arrow}\r")
   Stdin.after(10s, "q")
@@ -198,40 +176,6 @@ test "Esc pauses a real terminal, alone or with another key close behind it" {
   expect Stdout.out.contains("0 slips in 1 marked letter.")
 }
 
-// A time in which the terminal takes no output, counted from the program's start.
-data Stall { start: Duration, end: Duration }
-
-// It also takes `lag` over every write.
-type StallingTerminal { stalls: List<Stall>, lag: Duration, started: MonotonicTime }
-
-// When the terminal finished taking each write.
-shared type Timeline { times: List<MonotonicTime> = [] }
-shared port Taken = Timeline { add }
-with Taken = Timeline {}
-
-fn Timeline.add(edit self, time: MonotonicTime) { @times.push(time) }
-
-StallingTerminal is Stdout {
-  forward write, flush
-
-  fn write_unbuffered(self, data: [u8], more_ms: Int) -> Stdout.write_unbuffered {
-    if @lag > 0ms and tasks.sleep(@lag) is not :woke { return :canceled }
-    for stall in @stalls {
-      now = Clock.monotonic() - @started
-      if stall.start <= now < stall.end and tasks.sleep(stall.end - now) is not :woke {
-        return :canceled
-      }
-    }
-
-    Taken.add(Clock.monotonic())
-    Stdout.write_unbuffered(data, more_ms)
-  }
-}
-
-fn main_with_stalls(take stalls: List<Stall>, lag: Duration = 0ms) -> u8 {
-  with Stdout = StallingTerminal { stalls, lag, started: Clock.monotonic() } { main() }
-}
-
 test "a letter isn't spoken while the terminal is frozen" {
   run_as_written()
   name_a_file("Boo")
@@ -240,16 +184,15 @@ test "a letter isn't spoken while the terminal is frozen" {
   // The screen freezes with the B five beats away, and the player kicks as soon as it moves again.
   Stdin.after(10s + 100ms, "k")
   Stdin.after(20s, "q")
-  expect main_with_stalls([Stall { start: 1s + 90ms * 25, end: 10s }]) == 0
+  expect record([Stall { start: 1s + 90ms * 25, end: 10s }]).exit_code == 0
   expect Stdout.out.contains("0 slips in 1 marked letter.")
 }
 
 // What has stood under the ▼, on the screens that the terminal was given.
-fn seen_under_pointer() -> Text {
-  var pane = tui.Pane.new(Terminal.columns, Terminal.rows, 0), seen = List<Text>()
-  for call in Stdout.write_unbuffered.calls {
-    _ = pane.push(call.args.data)
-    rows = cells.of(pane.frame(0))
+fn seen_under_pointer(recording: Recording) -> Text {
+  var seen = List<Text>()
+  for shot in recording.shots {
+    rows = cells.of(shot.frame)
     if rows[1].find_where(cell => cell.text == "▼") is some(column) {
       seen.push(rows[2][column].text)
     }
@@ -257,23 +200,6 @@ fn seen_under_pointer() -> Text {
 
   seen.dedup()
   seen.join("").trim()
-}
-
-// Each stall begins some time after the last one ended.
-type Milliseconds = Int where 0 <= it <= 3000
-data Hiccup { gap: Milliseconds, length: Milliseconds }
-type Hiccups = List<Hiccup> where it.size <= 8
-
-// They begin once the player has gone on stage, after a second.
-fn stalls_from(hiccups: [Hiccup]) -> List<Stall> {
-  var stalls = List<Stall>(), end = 1s
-  for hiccup in hiccups {
-    start = end + Duration.from_ms(hiccup.gap)
-    end = start + Duration.from_ms(hiccup.length)
-    stalls.push(Stall { start, end })
-  }
-
-  stalls
 }
 
 test "however the terminal stalls, each character in turn is seen under the ▼" (
@@ -286,28 +212,27 @@ test "however the terminal stalls, each character in turn is seen under the ▼"
   Env.arguments = ["--pace", pace.name]
   name_a_file(text)
 
-  stalls = stalls_from(hiccups)
+  stalls = stalls_from(hiccups, 1s)
   Stdin.after(1s, "\r")
   Stdin.after((stalls.last()?.end else 1s) + 10s, "q")
-  expect main_with_stalls(stalls) == 0
-  expect seen_under_pointer() == text
+  recording = record(stalls)
+  expect recording.exit_code == 0
+  expect seen_under_pointer(recording) == text
   expect Stdout.out.contains("3 slips in 3 marked letters.")
 }
 
 // How long the terminal showed the review that has this in its footer, each time that it did.
-fn times_on_review(footer: Str) -> List<Duration> {
-  var pane = tui.Pane.new(Terminal.columns, Terminal.rows, 0), shown: MonotonicTime? = none
-  var times = List<Duration>()
-  for at, call in Stdout.write_unbuffered.calls {
-    _ = pane.push(call.args.data)
-    if pane.frame(0).text().contains(footer) {
-      shown = shown else Taken.times[at]
+fn times_on_review(recording: Recording, footer: Str) -> List<Duration> {
+  var times = List<Duration>(), shown: Duration? = none
+  for shot in recording.shots {
+    if shot.frame.text().contains(footer) {
+      shown = shown else shot.time
     } else if shown.take() is some(start) {
-      times.push(Taken.times[at] - start)
+      times.push(shot.time - start)
     }
   }
 
-  if shown is some(start) { times.push(Clock.monotonic() - start) }
+  if shown is some(start) { times.push(recording.ended_at - start) }
   times
 }
 
@@ -318,8 +243,6 @@ table PauseKey | typed: Str {
   space        | " "
 }
 
-// In milliseconds.
-type Delay = Int where 0 <= it <= 700
 data PauseTap { gap: Delay, key: PauseKey }
 type PauseTaps = List<PauseTap> where it.size <= 12
 
@@ -349,15 +272,16 @@ test "no key that pauses or walks off closes the review before it has been up fo
   }
 
   // Then the player leans on Q until the game quits.
-  stalls = stalls_from(hiccups)
+  stalls = stalls_from(hiccups, 1s)
   for count in 1..=((stalls.last()?.end else 0s) + 6s).ms() / 50 {
     Stdin.after(time + 50ms * count, "q")
   }
 
   Stdin.after(5m, "\x03")  // If it never does, this fails the test.
-  expect main_with_stalls(stalls, Duration.from_ms(lag else 0)) == 0
-  reviews = times_on_review("enter menu")
-  practice_reviews = times_on_review("esc back")
+  recording = record(stalls, lag)
+  expect recording.exit_code == 0
+  reviews = times_on_review(recording, "enter menu")
+  practice_reviews = times_on_review(recording, "esc back")
   expect (reviews + practice_reviews).all(time_shown => time_shown >= 1s)
 
   // Only Space leads to a practice, and only a practice's review leads back.
@@ -376,15 +300,16 @@ test "leaning on Esc gives a practice's review its second, and then the performa
   Stdin.after(1s, "\r")
 
   // The stalls begin as the player walks off the practice.
-  stalls = stalls_from(hiccups).map(stall => Stall { start: stall.start + 1m, end: stall.end + 1m })
+  stalls = stalls_from(hiccups, 61s)
   Stdin.after(50s, "p")
   Stdin.after(61s, "q")
   end = (stalls.last()?.end else 61s) + 10s
   for count in 1..(end - 61s).ms() / 100 { Stdin.after(61s + 100ms * count, "\x1b") }
   Stdin.after(end + 1m, "q")
-  expect main_with_stalls(stalls, Duration.from_ms(lag else 0)) == 0
-  expect times_on_review("esc back") is [practice] and practice >= 1s
-  expect times_on_review("enter menu") is [_, returned] and returned >= 1s
+  recording = record(stalls, lag)
+  expect recording.exit_code == 0
+  expect times_on_review(recording, "esc back") is [practice] and practice >= 1s
+  expect times_on_review(recording, "enter menu") is [_, returned] and returned >= 1s
 }
 
 test "leaning on Space gives a practice's review its second" (hiccups: Hiccups, lag: Delay?) {
@@ -395,16 +320,17 @@ test "leaning on Space gives a practice's review its second" (hiccups: Hiccups, 
   Stdin.after(1s, "\r")
 
   // The stalls begin as the player walks off the practice.
-  stalls = stalls_from(hiccups).map(stall => Stall { start: stall.start + 1m, end: stall.end + 1m })
+  stalls = stalls_from(hiccups, 61s)
   Stdin.after(50s, " ")
   Stdin.after(61s, "q")
   end = (stalls.last()?.end else 61s) + 10s
   for count in 1..(end - 61s).ms() / 100 { Stdin.after(61s + 100ms * count, " ") }
   Stdin.after(end + 1m, "\x03")
-  expect main_with_stalls(stalls, Duration.from_ms(lag else 0)) == 130
+  recording = record(stalls, lag)
+  expect recording.exit_code == 130
 
   // A Space does close it in the end. If that replay is left running, it has a review too.
-  times = times_on_review("esc back")
+  times = times_on_review(recording, "esc back")
   expect times.all(time => time >= 1s) and times.first() is some(first) and first < end - 61s
 }
 
@@ -425,24 +351,6 @@ test "a replay keeps time from the press, however long the review was up" {
   expect main() == 0 and Stdout.out.contains("Practice: {outcome}, where the performance had 1.")
 }
 
-// Runs the game until Ctrl-C is pressed at `end`. Returns each screen that it drew, and when.
-fn screens_until(end: Duration, take stalls: List<Stall> = []) -> List<(Duration, Text)> {
-  started = Clock.monotonic()
-  Stdin.after(end, "\x03")
-  expect main_with_stalls(stalls) == 130 and Clock.monotonic() - started >= end
-  var pane = tui.Pane.new(Terminal.columns, Terminal.rows, 0), screens = List<(Duration, Text)>()
-  for at, call in Stdout.write_unbuffered.calls {
-    _ = pane.push(call.args.data)
-    screens.push((Taken.times[at] - started, pane.frame(0).text()))
-  }
-
-  screens
-}
-
-fn screen_at(screens: [(Duration, Text)], time: Duration) -> Text {
-  screens.last_where(screen => screen.0 <= time)?.1 else panic("nothing has been drawn yet")
-}
-
 test "Alt and a key leaves either review as it was, and Esc alone closes it" {
   run_as_written()
   name_a_file("a big map")
@@ -457,11 +365,11 @@ test "Alt and a key leaves either review as it was, and Esc alone closes it" {
   }
 
   Stdin.after(30s, "\x1b")
-  screens = screens_until(40s)
-  review = screen_at(screens, 20s)
+  recording = record_until(40s)
+  review = recording.screen_at(20s)
   expect review.contains(heading) and review.contains("Slip 1 of 3: It needed a fresh gesture.")
-  for second in 21..30 { expect screen_at(screens, 1s * second + 500ms) == review }
-  expect screen_at(screens, 31s).contains(next)
+  for second in 21..30 { expect recording.screen_at(1s * second + 500ms) == review }
+  expect recording.screen_at(31s).contains(next)
 }
 
 type AltDelay = Int where 0 <= it < 50
@@ -501,10 +409,12 @@ test "off stage, Esc and any key within 50 ms do nothing, and the next key works
   }
 
   Stdin.after(time + 100ms, down_arrow)
-  screens = screens_until(time + 2s)
-  before = screen_at(screens, 29s)
-  expect screens.all(((drawn, screen)) => not (29s < drawn < time + 100ms) or screen == before)
-  expect screen_at(screens, time + 110ms) != before
+  recording = record_until(time + 2s)
+  before = recording.screen_at(29s)
+  expect recording.shots.all(
+    shot => not (29s < shot.time < time + 100ms) or shot.frame.text() == before
+  )
+  expect recording.screen_at(time + 110ms) != before
 }
 
 test "on stage, Esc pauses and carries on, whatever key follows it and however soon" {
@@ -520,9 +430,9 @@ test "on stage, Esc pauses and carries on, whatever key follows it and however s
   key = keys[each(0..keys.size)]
   delay = each(0ms, 49ms)
   for time in [10.2s, 10.4s] { send_after_escape(time, key, delay) }
-  screens = screens_until(10.6s)
-  expect screen_at(screens, 10.35s).contains("Paused")
-  expect screen_at(screens, 10.55s).contains("Press J, K or L")
+  recording = record_until(10.6s)
+  expect recording.screen_at(10.35s).contains("Paused")
+  expect recording.screen_at(10.55s).contains("Press J, K or L")
 }
 
 test "Esc is Alt only for 50 ms" {
@@ -532,7 +442,7 @@ test "Esc is Alt only for 50 ms" {
   go_to(:review)
   (delay, screen) = each((49ms, "3 slips in 3 marked letters."), (51ms, "Slips: 0"))
   send_after_escape(20s, "\r", delay)
-  expect screen_at(screens_until(22s), 21s).contains(screen)
+  expect record_until(22s).screen_at(21s).contains(screen)
 }
 
 test "a slow frame between reading an Esc and acting on it doesn't change what it is" {
@@ -541,8 +451,8 @@ test "a slow frame between reading an Esc and acting on it doesn't change what i
   go_to(:review)
   (keys, screen) = each(("\x1b", "Tonight's bill"), ("\x1b\x1b", "Slip 2"), ("\x1bP", "Slip 2"))
   Stdin.after(20s, "{right_arrow}{keys}")
-  screens = screens_until(30s, [Stall { start: 19s, end: 20s + each(100ms, 3s) }])
-  expect screen_at(screens, 29s).contains(screen)
+  recording = record_until(30s, [Stall { start: 19s, end: 20s + each(100ms, 3s) }])
+  expect recording.screen_at(29s).contains(screen)
 }
 
 test "on stage, the key behind an Esc is a key of its own" {
@@ -557,7 +467,7 @@ test "on stage, the key behind an Esc is a key of its own" {
   )
   Stdin.after(1s + 90ms * 25, first)
   Stdin.after(10s, second)
-  expect screen_at(screens_until(21s), 20s).contains(outcome)
+  expect record_until(21s).screen_at(20s).contains(outcome)
 }
 
 data StrayKey { gap: Delay, is_telling: Bool, key: u8 }
@@ -578,7 +488,7 @@ test "only P, R and Ctrl-C can leave the performance's review within a second of
   Stdin.after(61s - 60ms, if returns_by_escape { "\x1b" } else { "\r" })
 
   // The stalls and the keys begin just after the return. The last is always Enter.
-  stalls = stalls_from(hiccups).map(stall => Stall { start: stall.start + 1m, end: stall.end + 1m })
+  stalls = stalls_from(hiccups, 61s)
   var time = 61s
   for stray in strays {
     time += Duration.from_ms(stray.gap)
@@ -588,8 +498,8 @@ test "only P, R and Ctrl-C can leave the performance's review within a second of
 
   Stdin.after(time, "\r")
   Stdin.after(5m, "\x03")
-  _ = main_with_stalls(stalls, Duration.from_ms(lag else 0))
-  expect times_on_review("enter menu") is [_, returned, ..] and returned >= 1s
+  recording = record(stalls, lag)
+  expect times_on_review(recording, "enter menu") is [_, returned, ..] and returned >= 1s
 }
 
 test "a file that's blank or isn't text is refused" {
@@ -608,18 +518,18 @@ test "a missing file is reported" {
 test "the menu times a script at each pace, and a long title is cut only on stage" {
   run_as_written()
   name = "the-very-long-second-half-of-my-act.txt"
-  Fs.files[name] = copy "b{"x".repeat(999)}".bytes
-  Env.arguments = [name]
+  name_a_file("b{"x".repeat(999)}", name)
   (sideways, time) = each((left_arrow, "2:05"), ("", "1:30"), (right_arrow, "1:10"))
   if sideways != "" { Stdin.after(1s, sideways) }
   Stdin.after(3s, "\r")
   Stdin.after(5s, " q")
-  screens = screens_until(10s)
-  expect screen_at(screens, 2s)
+  recording = record_until(10s)
+  expect recording.screen_at(2s)
     .lines()
     .any(line => line.words().list() == ["│", name, "1", time, "│"])
-  expect screen_at(screens, 4s).starts_with(" the-very-long-second-ha…  ")
-  expect screen_at(screens, 9s).contains("You walked off") and screen_at(screens, 9s).contains(name)
+  expect recording.screen_at(4s).starts_with(" the-very-long-second-ha…  ")
+  expect recording.screen_at(9s).contains("You walked off")
+    and recording.screen_at(9s).contains(name)
 }
 
 test "an unknown pace is refused, with the ones that there are" {
@@ -633,11 +543,6 @@ test "a folder is refused" {
   Env.arguments = ["acts"]
   expect main() == 1
   expect Log.lines.any(line => line.contains("acts") and line.contains("it's a folder"))
-}
-
-fn resize_after(time: Duration, size: (Int, Int)) {
-  Terminal.after(time, size.0, size.1)
-  Signals.after(time + 10ms, :winch)
 }
 
 test "Alt and a key between two resizes doesn't take my place afresh, as the key alone does" {
@@ -655,7 +560,8 @@ test "Alt and a key between two resizes doesn't take my place afresh, as the key
   resize_after(10s, (80, 24))
   Stdin.after(11s, key)
   resize_after(12s, (70, 24))
-  rows = screen_at(screens_until(15s), 14s)
+  rows = record_until(15s)
+    .screen_at(14s)
     .lines()
     .filter(line => line.starts_with("│"))
     .map(line => copy line)
