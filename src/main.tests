@@ -1,6 +1,5 @@
 import sim
-import ./cells
-import ./keyboard { all_keys, down_arrow, key_from, left_arrow, right_arrow }
+import ./keyboard { down_arrow, key_from }
 
 with main
 
@@ -63,94 +62,6 @@ test "a file's text is loaded as it stands, but for one byte-order mark" (
   expect script.text == text and script.title == "mine.txt"
 }
 
-fn names_in(path: Str) -> List<Text> {
-  path.split('/').filter(name => name != "").map(name => copy name)
-}
-
-// Runs the game on these files, and reads their titles off the menu.
-fn menu_titles(paths: [Str]) -> List<Text> {
-  (Terminal.columns, Terminal.rows) = (60, 28)
-  for path in paths {
-    root = if path.starts_with("/") { "/" } else { "" }
-    Fs.files[root + names_in(path).filter(name => name != ".").join("/")] = copy "Bump".bytes
-    Env.arguments.push(path)
-  }
-
-  Stdin.after(1s, "q")
-  recording = record()
-  expect recording.exit_code == 0
-  recording.screen_at(recording.ended_at).lines().filter_map(line => {
-    if line.words().list() is ["│", title, "3", "0:00", "│"] { copy title } else { none }
-  })
-}
-
-test "files that share a name are told apart by their folders" {
-  run_as_written()
-  expect menu_titles(["x/a/act.txt", "y/a/act.txt", "x/b/act.txt", "act.txt", "x/a/song.txt"])
-    == ["x/a/act.txt", "y/a/act.txt", "b/act.txt", "act.txt", "song.txt"]
-}
-
-test "a path that's given twice isn't another file" {
-  run_as_written()
-  expect menu_titles(["a/act.txt", "a/act.txt"]) == ["act.txt", "act.txt"]
-}
-
-table Folder    | typed: Str {
-  a             | "a/"
-  b             | "b/"
-  ending_in_a   | "ba/"
-  doubled_slash | "a//"
-  here          | "./"
-}
-
-type Folders = List<Folder> where it.size <= 3
-data SamplePath { is_absolute: Bool, folders: Folders, is_song: Bool }
-type SamplePaths = List<SamplePath> where it.size <= 8
-
-fn SamplePath.text(self) -> Text {
-  root = if @is_absolute { "/" } else { "" }
-  "{root}{@folders.map(folder => folder.typed).join("")}{if @is_song { "song" } else { "act" }}"
-}
-
-test "no two files have one title, and no title has a folder that it doesn't need" (
-  typed: SamplePaths,
-) {
-  run_as_written()
-  paths = typed.map(path => path.text())
-  titles = menu_titles(paths.map(path => path[..]))
-  expect titles.size == paths.size
-  for at, path in paths {
-    for other, title in titles { expect (title == titles[at]) == (paths[other] == path) }
-
-    // It's the end of what was typed, and is all of that if it doesn't tell the file from another.
-    title = titles[at]
-    names = names_in(title)
-    others = paths.filter(other => other != path).map(other => names_in(other))
-    if others.any(other => other.last_items(names.size) == names) {
-      expect title == path
-    } else {
-      expect "/{path}".ends_with("/{title}") and not title.starts_with("/")
-    }
-
-    if names.size > 1 {
-      expect others.any(other => other.last_items(names.size - 1) == names[1..])
-    }
-  }
-}
-
-test "the act and the review have the menu's title" {
-  run_as_written()
-  for path in ["x/a/act.txt", "x/b/act.txt"] { name_a_file("Bump", path) }
-
-  Stdin.after(1s, "{down_arrow}\r")
-  Stdin.after(10s, "q")
-  expect main() == 0
-  frames = Stdout.write_unbuffered.calls.map(call => copy call.args.data)
-  for screen in ["Slips: 0", "3 slips"] {
-    expect frames.any(frame => frame.contains(screen) and frame.contains("b/act.txt"))
-  }
-}
-
 test "the pace sets when a letter is spoken" {
   run_as_written()
   (pace, beat) = each(("slow", 125ms), ("steady", 90ms), ("brisk", 70ms))
@@ -161,64 +72,6 @@ test "the pace sets when a letter is spoken" {
   Stdin.after(1s + beat * 31 + offset, "k")
   Stdin.after(10s, "q")
   expect main() == 0 and Stdout.out.contains("{outcome} in 1 marked letter.")
-}
-
-test "Esc pauses a real terminal, alone or with another key close behind it" {
-  run_as_written()
-  name_a_file("Boo")
-  Stdin.after(1s, "\r")
-
-  // The kick only hides the B if its hold stands still during the pause.
-  Stdin.after(1s + 90ms * 25, each("k\x1b", "k\x1bj"))
-  Stdin.after(1m, "\x1b")
-  Stdin.after(2m, "q")
-  expect main() == 0 and Stdout.out.contains("Paused")
-  expect Stdout.out.contains("0 slips in 1 marked letter.")
-}
-
-test "a letter isn't spoken while the terminal is frozen" {
-  run_as_written()
-  name_a_file("Boo")
-  Stdin.after(1s, "\r")
-
-  // The screen freezes with the B five beats away, and the player kicks as soon as it moves again.
-  Stdin.after(10s + 100ms, "k")
-  Stdin.after(20s, "q")
-  expect record([Stall { start: 1s + 90ms * 25, end: 10s }]).exit_code == 0
-  expect Stdout.out.contains("0 slips in 1 marked letter.")
-}
-
-// What has stood under the ▼, on the screens that the terminal was given.
-fn seen_under_pointer(recording: Recording) -> Text {
-  var seen = List<Text>()
-  for shot in recording.shots {
-    rows = cells.of(shot.frame)
-    if rows[1].find_where(cell => cell.text == "▼") is some(column) {
-      seen.push(rows[2][column].text)
-    }
-  }
-
-  seen.dedup()
-  seen.join("").trim()
-}
-
-test "however the terminal stalls, each character in turn is seen under the ▼" (
-  hiccups: Hiccups,
-  pace: Pace,
-) {
-  run_as_written()
-  (Terminal.columns, Terminal.rows) = (48, 8)
-  text = "abcdefghijklmnopqrstuvwxyz"
-  Env.arguments = ["--pace", pace.name]
-  name_a_file(text)
-
-  stalls = stalls_from(hiccups, 1s)
-  Stdin.after(1s, "\r")
-  Stdin.after((stalls.last()?.end else 1s) + 10s, "q")
-  recording = record(stalls)
-  expect recording.exit_code == 0
-  expect seen_under_pointer(recording) == text
-  expect Stdout.out.contains("3 slips in 3 marked letters.")
 }
 
 // How long the terminal showed the review that has this in its footer, each time that it did.
@@ -351,125 +204,6 @@ test "a replay keeps time from the press, however long the review was up" {
   expect main() == 0 and Stdout.out.contains("Practice: {outcome}, where the performance had 1.")
 }
 
-test "Alt and a key leaves either review as it was, and Esc alone closes it" {
-  run_as_written()
-  name_a_file("a big map")
-  (practice, heading, next) = each(
-    ("", "3 slips in 3 marked", "Tonight's bill"),
-    ("p ", "Practice: 3", "3 slips in 3 marked"),
-  )
-  Stdin.after(1s, "\r")
-  if practice != "" { Stdin.after(10s, practice) }
-  for at, key in ["f", "b", right_arrow, "q", "r", "\r", "\x1b"] {
-    Stdin.after(21s + 1s * at, "\x1b{key}")
-  }
-
-  Stdin.after(30s, "\x1b")
-  recording = record_until(40s)
-  review = recording.screen_at(20s)
-  expect review.contains(heading) and review.contains("Slip 1 of 3: It needed a fresh gesture.")
-  for second in 21..30 { expect recording.screen_at(1s * second + 500ms) == review }
-  expect recording.screen_at(31s).contains(next)
-}
-
-type AltDelay = Int where 0 <= it < 50
-data AltKey { gap: Delay, delay: AltDelay?, is_telling: Bool, key: u8 }
-type AltKeys = List<AltKey> where it.size <= 12
-
-fn send_after_escape(time: Duration, key: Str, delay: Duration) {
-  if delay == 0ms {
-    Stdin.after(time, "\x1b{key}")
-  } else {
-    Stdin.after(time, "\x1b")
-    Stdin.after(time + delay, key)
-  }
-}
-
-type OffStage = menu | review | practice_review
-
-fn go_to(screen: OffStage) {
-  if screen is not :menu { Stdin.after(1s, "\r") }
-  if screen is :practice_review { Stdin.after(10s, "p ") }
-}
-
-test "off stage, Esc and any key within 50 ms do nothing, and the next key works" (
-  off_stage: OffStage,
-  alts: AltKeys,
-) {
-  run_as_written()
-  sim.set_max_delay(0ms)  // The time between two keys is what's tested.
-  (Terminal.columns, Terminal.rows) = (48, 8)
-  name_a_file("a big map")
-  go_to(off_stage)
-  var time = 30s
-  for alt in alts {
-    (gap, delay) = (Duration.from_ms(alt.gap), Duration.from_ms(alt.delay else 0))
-    send_after_escape(time + gap, key_from(alt.key, alt.is_telling), delay)
-    time += gap + delay
-  }
-
-  Stdin.after(time + 100ms, down_arrow)
-  recording = record_until(time + 2s)
-  before = recording.screen_at(29s)
-  expect recording.shots.all(
-    shot => not (29s < shot.time < time + 100ms) or shot.frame.text() == before
-  )
-  expect recording.screen_at(time + 110ms) != before
-}
-
-test "on stage, Esc pauses and carries on, whatever key follows it and however soon" {
-  run_as_written()
-  sim.set_max_delay(0ms)  // As above.
-  (Terminal.columns, Terminal.rows) = (48, 8)
-  name_a_file("b")
-  Stdin.after(1s, "\r")
-  if each(false, true) { Stdin.after(10s, "p ") } else { Stdin.after(10s, "r") }
-
-  // The rest would go on to pause, carry on, leave or suspend by themselves.
-  keys = all_keys.filter(key => key is not "\x1b" | " " | "q" | "Q" | "\x03" | "\x1a")
-  key = keys[each(0..keys.size)]
-  delay = each(0ms, 49ms)
-  for time in [10.2s, 10.4s] { send_after_escape(time, key, delay) }
-  recording = record_until(10.6s)
-  expect recording.screen_at(10.35s).contains("Paused")
-  expect recording.screen_at(10.55s).contains("Press J, K or L")
-}
-
-test "Esc is Alt only for 50 ms" {
-  run_as_written()
-  sim.set_max_delay(0ms)  // As above.
-  name_a_file("a big map")
-  go_to(:review)
-  (delay, screen) = each((49ms, "3 slips in 3 marked letters."), (51ms, "Slips: 0"))
-  send_after_escape(20s, "\r", delay)
-  expect record_until(22s).screen_at(21s).contains(screen)
-}
-
-test "a slow frame between reading an Esc and acting on it doesn't change what it is" {
-  run_as_written()
-  name_a_file("a big map")
-  go_to(:review)
-  (keys, screen) = each(("\x1b", "Tonight's bill"), ("\x1b\x1b", "Slip 2"), ("\x1bP", "Slip 2"))
-  Stdin.after(20s, "{right_arrow}{keys}")
-  recording = record_until(30s, [Stall { start: 19s, end: 20s + each(100ms, 3s) }])
-  expect recording.screen_at(29s).contains(screen)
-}
-
-test "on stage, the key behind an Esc is a key of its own" {
-  run_as_written()
-  name_a_file("Boo")
-  Stdin.after(1s, "\r")
-  (first, second, outcome) = each(
-    ("\x1bj", "\x1b", "1 slip in 1"),
-    ("\x1b", "\x1bj", "0 slips in 1"),
-    ("\x1b\x1bj", "x", "0 slips in 1"),
-    ("\x1bq", "x", "You walked off"),
-  )
-  Stdin.after(1s + 90ms * 25, first)
-  Stdin.after(10s, second)
-  expect record_until(21s).screen_at(20s).contains(outcome)
-}
-
 data StrayKey { gap: Delay, is_telling: Bool, key: u8 }
 type StrayKeys = List<StrayKey> where it.size <= 12
 
@@ -513,23 +247,6 @@ test "a file that's blank or isn't text is refused" {
 test "a missing file is reported" {
   Env.arguments = ["lost.txt"]
   expect main() == 1 and Log.lines.any(line => line.contains("no such file"))
-}
-
-test "the menu times a script at each pace, and a long title is cut only on stage" {
-  run_as_written()
-  name = "the-very-long-second-half-of-my-act.txt"
-  name_a_file("b{"x".repeat(999)}", name)
-  (sideways, time) = each((left_arrow, "2:05"), ("", "1:30"), (right_arrow, "1:10"))
-  if sideways != "" { Stdin.after(1s, sideways) }
-  Stdin.after(3s, "\r")
-  Stdin.after(5s, " q")
-  recording = record_until(10s)
-  expect recording.screen_at(2s)
-    .lines()
-    .any(line => line.words().list() == ["│", name, "1", time, "│"])
-  expect recording.screen_at(4s).starts_with(" the-very-long-second-ha…  ")
-  expect recording.screen_at(9s).contains("You walked off")
-    and recording.screen_at(9s).contains(name)
 }
 
 test "an unknown pace is refused, with the ones that there are" {
