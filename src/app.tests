@@ -1,5 +1,5 @@
 import ./audience { Audience }
-import ./keyboard { down_arrow, end_key, home_key, left_arrow, right_arrow, up_arrow }
+import ./keyboard { down_arrow, left_arrow, right_arrow }
 import ./passage { lead_in }
 import ./performance { lead_out }
 import ./player { Player, after_performing, after_standing_still, tiny_screen }
@@ -62,67 +62,6 @@ test "the review is wrapped again after a resize" {
   expect player.sees("four five")
   player.resize((40, 24))
   expect not player.sees("four five") and player.sees("five six seven")
-}
-
-test "a late gesture doesn't close the review, and r starts afresh" {
-  var player = after_standing_still("Bump")
-  player.press("jkl ")
-  expect player.sees("3 slips")
-  player.press("r")
-  expect player.sees("Slips: 0")
-}
-
-test "Esc and Q that come just too late to pause don't close the review" {
-  var player = after_standing_still("a big map")
-  for key in ["\x1b", "q"] {
-    player.wait_for(200ms)
-    player.press(key)
-  }
-
-  player.wait_for(2s)
-  expect player.sees("3 slips in 3 marked letters.") and not player.session.has_quit()
-  player.press("\x1b")
-  expect player.sees("Tonight's bill")
-}
-
-test "a third Q doesn't close the review, and an ignored one doesn't start its second again" {
-  var player = Player("Good evening, ladies and gentlemen")
-  player.wait(lead_in + 10)
-  player.press("q")
-  player.wait_for(50ms)
-  player.press("q")
-  for pause in [50ms, 750ms] {
-    player.wait_for(pause)
-    player.press("q")
-  }
-
-  player.wait_for(400ms)
-  expect player.sees("You walked off before the end.") and not player.session.has_quit()
-  player.press("q")
-  expect player.session.has_quit()
-}
-
-test "R works at once, and the next review has a first second of its own" {
-  var player = after_standing_still("Bump")
-  player.wait_for(each(100ms, 2s))
-  player.press("r")
-  expect player.sees("Slips: 0")
-  player.wait(lead_in + 4 + lead_out)
-  player.wait_for(995ms)
-  player.press("q")
-  expect player.sees("3 slips in 3 marked letters.") and not player.session.has_quit()
-  player.wait_for(20ms)
-  player.press("q")
-  expect player.session.has_quit()
-}
-
-test "Enter and scrolling work at once" {
-  var player = after_standing_still("{"\n".repeat(30)}The end")
-  expect player.sees("ovation") and not player.sees("The end")
-  player.press(end_key)
-  expect player.sees("The end")
-  player.press("\r")
-  expect player.sees("Tonight's bill")
 }
 
 test "trying again keeps the script and the pace that were chosen, and nothing else" {
@@ -347,28 +286,6 @@ test "a practice has the performance's pace" {
   expect player.beat() == -10
 }
 
-test "Q and Esc wait for a second in a practice's review, and again after the return" {
-  var player = after_standing_still("a big map")
-  player.wait_for(2s)
-  player.practice([])
-  for heading in ["Practice: 3 slips", "3 slips in 3 marked letters."] {
-    player.wait_for(995ms)
-    player.press("q\x1b")
-    expect player.sees(heading) and not player.session.has_quit()
-    player.wait_for(20ms)
-    if each(false, true) {
-      player.press("q")
-      expect player.session.has_quit()
-      return
-    }
-
-    player.press("\x1b")
-    expect not player.sees(heading)
-  }
-
-  expect player.sees("Tonight's bill")
-}
-
 test "the smallest screen has both reviews' keys, and a practice's whole heading" {
   var player = after_standing_still("a big map")
   player.resize((48, 8))
@@ -385,18 +302,6 @@ test "the smallest screen has both reviews' keys, and a practice's whole heading
     .list()
     .join(" ")
     .starts_with("Practice: 12 slips, where the performance had 12.")
-}
-
-test "a review that's scrolled to the middle of a line is just the same after a practice" {
-  var player = after_standing_still("b\nb\nb\nb\nb\nz")
-  player.resize((48, 12))
-  player.press(each(right_arrow.repeat(4), "{right_arrow}{down_arrow}"))
-  review = player.screen()
-  expect review.contains("╮\n│ └─")
-  player.press("p")
-  player.press("q")
-  player.press("\r")
-  expect player.screen() == review
 }
 
 data Try { taps: Taps, walks_off_after: u8?, goes_back: Bool }
@@ -490,22 +395,6 @@ test "Space does nothing in the menu" {
   expect player.screen() == screen and not screen.contains("space")
 }
 
-test "a Space that comes too late to pause isn't saved, and doesn't close the review" {
-  var player = after_standing_still("a big map")
-  for _ in ["after the act", "after the return from a practice"] {
-    for pause in [0ms, 500ms, 495ms] {
-      player.wait_for(pause)
-      player.press(" ")
-    }
-
-    player.wait_for(20ms)
-    expect player.sees("3 slips in 3 marked letters.")
-    player.press(" ")
-    expect player.sees("Paused")
-    player.press("q\r")
-  }
-}
-
 test "either review's footer is one row with every key, and names Space from 80 columns" {
   var player = after_performing(script_s, [(5, :kick), (35, :kick)])
   keys: List<(Str, Str)> = [
@@ -591,22 +480,6 @@ test "a replay's first beat is a whole beat after the press, and gestures count 
   expect player.beat() == -29
 }
 
-test "a Space that comes too late to pause a practice doesn't replay it" {
-  var player = after_standing_still("a big map")
-  player.read()
-  if each(false, true) { player.practice([]) } else { player.press("pq") }
-  review = player.screen()
-  for pause in [0ms, 500ms, 495ms] {
-    player.wait_for(pause)
-    player.press(" ")
-  }
-
-  player.wait_for(20ms)
-  expect player.screen() == review
-  player.press(" ")
-  expect player.beat() == -28 and not player.sees("Paused")
-}
-
 test "each Space does one thing, even if several come at once" {
   count = each(1..=4)
   var player = after_standing_still("a big map")
@@ -645,33 +518,6 @@ test "the same gestures give a practice the same slips, whether Space, P or R be
   }
 }
 
-test "a double Enter doesn't close the review that I've returned to" {
-  var player = after_standing_still("a big map")
-  player.read()
-  player.practice([])
-  player.read()
-  player.press(each("\r", "\x1b"))
-  for pause in [150ms, 650ms] {
-    player.wait_for(pause)
-    player.press("\r")
-    expect player.sees("3 slips in 3 marked letters.")
-  }
-
-  // An ignored Enter isn't saved, and doesn't start the second again.
-  player.wait_for(each(215ms, 2s))
-  expect player.sees("3 slips in 3 marked letters.")
-  player.press("\r")
-  expect player.sees("Tonight's bill")
-}
-
-test "Enter works at once in a new review, even after a return to the last one" {
-  var player = after_standing_still("a big map")
-  player.press("pq\r")
-  expect player.sees("3 slips in 3 marked letters.")
-  player.press("r q\r")
-  expect player.sees("Tonight's bill")
-}
-
 // Its marked letters are 0, 11, 13, 15, 17 and 18.
 const script_t: Text = "bxxxxxxxxxxmop bump" + "x".repeat(30)
 
@@ -688,71 +534,6 @@ test "a practice isn't compared with letters that I never spoke" {
   player.practice([])
   player.resize(each((80, 24), (48, 8)))
   expect player.sees(heading)
-}
-
-const script_n: Text =
-  List.filled_by(300, at => "Line {at + 1} is a sentence that runs to forty.").join("\n")
-
-// The text of each row in the panel, at this size.
-fn Player.page_at(edit self, size: (Int, Int)) -> List<Text> {
-  @resize(size)
-  rows = @screen().lines().filter(line => line.starts_with("│"))
-  rows.map(row => copy row.replace("│", "").replace("┃", "").replace("█", "").trim())
-}
-
-test "resizing keeps the line at the top of a review" {
-  var player = Player(script_n)
-  player.press(" q")
-  player.read()
-  player.press(down_arrow.repeat(149))
-  expect player.page_at((80, 24))[0] == "Line 150 is a sentence that runs to forty."
-  expect player.page_at((70, 24))[0] == "Line 150 is a sentence that runs"
-  for size in [(60, 24), (48, 8), (80, 24)] {
-    expect player.page_at(size)[0].starts_with("Line 150")
-  }
-}
-
-test "resizing again keeps to the same character, unless a key came between" {
-  var player = Player(script_n, (70, 24))
-  player.press(" q")
-  player.read()
-  player.press(down_arrow.repeat(299))
-  rows: List<Text> = [
-    "Line 150 is a sentence that runs",
-    "to forty.",
-    "Line 151 is a sentence that runs",
-  ]
-  expect player.page_at((70, 24))[..2] == rows[1..]
-  expect player.page_at((80, 24))[0] == "Line 150 is a sentence that runs to forty."
-  expect player.page_at((70, 24))[..2] == rows[1..]
-
-  player.resize((80, 24))
-  player.press(each("x", "{down_arrow}{up_arrow}"))
-  expect player.page_at((70, 24))[..3] == rows
-}
-
-test "a key that waits out the first second still takes my place afresh" {
-  var player = Player(script_n, (70, 24))
-  player.press(" q{down_arrow.repeat(3)}")
-  expect player.page_at((70, 24))[0] == "forty."
-  player.resize((80, 24))
-  player.press(each("q", " ", "\x1b"))
-  expect player.page_at((70, 24))[0] == "Line 2 is a sentence that runs to"
-}
-
-test "a resize during a practice keeps my place, unless the chosen slip is then out of view" {
-  (line, top) = each((22, "Line 20 is a sentence that runs"), (32, "b"))
-  lines = script_n.lines()
-  var player = Player("{lines[..line].join("\n")}\nb\n{lines[line..].join("\n")}", tiny_screen)
-  player.wait(lead_in + 43 * line)
-  player.press(" q")
-  player.resize((80, 24))
-  player.press("{home_key}{down_arrow.repeat(19)}")
-  expect player.page_at((80, 24))[0].starts_with("Line 20 ") and player.page_at((80, 24)).has("b")
-  player.press("p")
-  player.resize((70, 24))
-  player.press("q\r")
-  expect player.page_at((70, 24))[0] == top
 }
 
 test "leaving a practice in the silence after its passage isn't walking off" {
@@ -798,14 +579,4 @@ test "choosing a slip brings its line's row of gestures back into view" {
   expect player.sees("╮\n│ xab ab ")
   player.press(right_arrow)
   expect player.sees("╮\n│       J ") and player.sees("Slip 2 of 2: J came 1 beat late.")
-}
-
-test "a key keeps my place while the panel has no room for a line" {
-  var player = Player(script_n, (48, 24))
-  player.press(" q")
-  player.press(each(down_arrow.repeat(100), end_key))
-  page = player.page_at((48, 24))
-  player.resize((100, each(0..=3)))
-  player.press("x")
-  expect player.page_at((48, 24)) == page
 }

@@ -1,40 +1,16 @@
 // These tests read the review off the screen, as a player would.
 import unicode
-import extra/tui { Frame, Style }
+import extra/tui { Frame }
 import ./cells { Cell }
 import ./controls
-import ./keyboard { down_arrow, end_key, home_key, left_arrow, right_arrow, up_arrow }
+import ./keyboard { down_arrow, end_key, home_key, left_arrow, right_arrow }
+import ./panel { Columns, Rows, Shade, page, shade }
 import ./player { after_steps }
 import ./reason
-import ./samples { Phrases, Step }
+import ./samples { Phrases, Step, busy_phrase }
 
 fn Review.draw(edit self, edit session: ui.Session, original: Review? = none) -> Frame {
   session.render((edit provider) => with ui.View = edit provider { @show(original) })
-}
-
-// On a narrow screen, the reason covers its corners.
-fn is_bottom_border(row: [Cell]) -> Bool {
-  cells.text(row).contains("╰") or cells.text(row).contains("Slip ")
-}
-
-// What's inside the panel, without its padding and its scrollbar.
-fn page(frame: Frame) -> List<List<Cell>> {
-  rows = cells.of(frame)
-  top = rows.find_where(row => row.any(cell => cell.text == "╭")) else return []
-  bottom = rows.find_where(row => is_bottom_border(row)) else return []
-  left = rows[top].find_where(cell => cell.text == "╭") else return []
-  right = rows[top].find_where(cell => cell.text == "╮") else return []
-  rows[top + 1..bottom].map(row => copy row[left + 2..right - 2])
-}
-
-type Shade = plain | hidden | slipped | chosen | unsaid | other
-
-fn shade(style: Style) -> Shade {
-  if style == Style {} { return :plain }
-  if style == Style { color: :green, bold: true } { return :hidden }
-  if style == Style { color: :red, bold: true, reverse: true } { return :slipped }
-  if style == Style { color: :cyan, bold: true, underline: true, reverse: true } { return :chosen }
-  if style == Style { dim: true } { :unsaid } else { :other }
 }
 
 // A character of the script, the names at the end of the pointer that starts under it, and the key
@@ -111,9 +87,6 @@ fn expected_entries(steps: [Step], performance: Performance, uses_initials: Bool
 
   entries
 }
-
-// The narrowest has room for the panel, one wide glyph and everyone's initials.
-type Columns = Size where 22 <= it <= 160
 
 // This is tall enough to show the whole page, even with a row for each glyph and each slip.
 fn tall_screen(columns: Size, steps: [Step]) -> (Int, Int) { (columns, 2 * steps.size + 50) }
@@ -211,19 +184,12 @@ fn expect_whole_account(steps: [Step], size: (Int, Int)) {
   }
 }
 
-type Rows = Size where 8 <= it <= 40
-
 test "at any size from 22 by 8, the whole account can be scrolled through" (
   phrases: Phrases,
   columns: Columns,
   rows: Rows,
 ) {
   expect_whole_account(samples.steps(phrases), (columns, rows))
-}
-
-const busy_phrase = samples.Phrase {
-  gesture: :eyebrow_lift,
-  pieces: [:wide, :capital_p, :space, :letter, :accented_m, :crlf, :tab, :wide_b, :space, :small_b],
 }
 
 test "the smallest screens that the game is played on have the whole account" {
@@ -311,6 +277,13 @@ test "choosing a slip that's in view doesn't scroll" {
   }
 }
 
+// Draws just the panel, with the slip that has this index chosen.
+pub fn panel_alone(performance: Performance, chosen: Size?, size: (Int, Int)) -> Frame {
+  var review = Review(performance), session = ui.Session.new(size)
+  review.choice = chosen.map(index => Choice(performance, index))
+  session.render((edit provider) => with ui.View = edit provider { review.show_transcript() })
+}
+
 test "the longest reason is whole at 48 columns, up to the 99,999th slip" {
   var review = Review(samples.perform_text("b".repeat(100_000)))
   review.choice = Choice(review.performance.value, 99_998)
@@ -318,167 +291,4 @@ test "the longest reason is whole at 48 columns, up to the 99,999th slip" {
   expect review.draw(edit session)
     .text()
     .contains("Slip 99999 of 100000: It needed a fresh gesture.")
-}
-
-// A plain model of where a review is scrolled to. `top` is the row that's wanted at the top, which
-// may be further on than the end allows.
-type Reader {
-  performance: Performance,
-  layout: Layout,
-  place: Size,
-  top: Size = 0,
-  chosen: Size = 0,
-}
-
-// For each row of the whole page, the glyph at which its line starts.
-fn Reader.line_starts(self) -> List<Size> {
-  var starts = List<Size>(), start = @performance.passage.start()
-  for end in transcript.line_ends(@performance.script.value, @performance.passage, @layout) {
-    starts.grow_by(transcript.rows(@performance, start, end, @layout).size, start)
-    start = end
-  }
-
-  starts
-}
-
-// The first row of the line that holds this glyph.
-fn Reader.row_of(self, at: Size) -> Size {
-  starts = @line_starts()
-  starts.find(starts.last_where(start => start <= at) else panic("it's on a line"))
-    else panic("it's there")
-}
-
-fn Reader.last_top(self, height: Size) -> Size { max(@line_starts().size - height, 0) }
-fn Reader.shown_top(self, height: Size) -> Size { min(@top, @last_top(height)) }
-
-fn Reader.scroll(edit self, rows: Int, height: Size) {
-  @top = max(@shown_top(height) + rows, 0)
-  @top = @shown_top(height)
-  @place = @line_starts()[@top]
-}
-
-// The whole page, as a screen that's tall enough shows it.
-fn Reader.page(self, columns: Size) -> List<List<Cell>> {
-  var review = Review(@performance), session = ui.Session.new((columns, @line_starts().size + 50))
-  if not @performance.slips.is_empty() { review.choice = Choice(@performance, @chosen) }
-  page(session.render((edit provider) => with ui.View = edit provider { review.show_transcript() }))
-}
-
-// Goes to the chosen slip's line, unless all from there to the slip's witnesses is in view.
-fn Reader.find_choice(edit self, rows: [List<Cell>], height: Size) {
-  letter = rows.find_where(row => row.any(cell => shade(cell.style) == :chosen)) else return
-  witnesses = rows.find_where(
-    row => row.any(cell => cell.text == "└" and cell.style.color == :cyan)
-  ) else panic("it has a pointer")
-  first = if witnesses + 1 - letter == height {
-    letter
-  } else {
-    @row_of(@performance.slips[@chosen].at)
-  }
-
-  top = @shown_top(height)
-  if top <= first and witnesses < top + height { return }
-
-  // If it's already as near as it can get, nothing moves, and the place is kept.
-  if min(first, @last_top(height)) != top { @scroll(first - top, height) }
-}
-
-// These are short, so that most pages don't fit.
-type FewRows = Size where 8 <= it <= 18
-type Distance = Int where -12 <= it <= 30
-
-type Action =
-  | resize(Columns, FewRows)
-  | change_height(FewRows)
-  | shrink_to_nothing_and_back
-  | scroll(Distance)
-  | next_slip
-  | other_key
-  | resize_in_practice(Columns, FewRows)
-
-type Actions = List<Action> where it.size <= 10
-
-fn expect_place_kept(phrases: [samples.Phrase], is_practice: Bool, actions: [Action]) {
-  steps = samples.steps(phrases + [busy_phrase; 6])
-  var performance = samples.perform(steps, steps.size), player = after_steps(steps)
-  if is_practice and performance.slips.last() is some(slip) {
-    player.press("{right_arrow.repeat(performance.slips.size)}p ")
-    player.wait(70)
-    performance = samples.practice(performance, slip.at, [])
-  }
-
-  var size: (Int, Int) = (80, 12)
-  player.resize(size)
-  player.press(home_key)
-  var window = page(player.frame)
-  var reader = Reader {
-    performance,
-    layout: Layout(window[0].size - 1),
-    place: performance.passage.start(),
-  }
-
-  for action in actions {
-    var seeks_choice = false
-    changes_width = action is :resize(width, _) and width != size.0
-    match action {
-      :resize(width, rows) => size = (width, rows)
-      :change_height(rows) => size.1 = rows
-      :shrink_to_nothing_and_back => player.resize((size.0, 1))
-      :scroll(rows) => if rows != 0 {
-        player.press((if rows < 0 { up_arrow } else { down_arrow }).repeat(rows.abs()))
-        reader.scroll(rows, window.size)
-      }
-      :next_slip => {
-        player.press(right_arrow)
-        reader.scroll(0, window.size)
-        reader.chosen = min(reader.chosen + 1, max(performance.slips.size - 1, 0))
-        seeks_choice = true
-      }
-      :other_key => {
-        player.press("x")
-        reader.scroll(0, window.size)
-      }
-      :resize_in_practice(width, rows) => if not is_practice and not performance.slips.is_empty() {
-        player.press("p")
-        reader.scroll(0, window.size)
-        size = (width, rows)
-        player.resize(size)
-        player.press("q\r")
-        seeks_choice = true
-      }
-    }
-
-    player.resize(size)
-    window = page(player.frame)
-    layout = Layout(window[0].size - 1)
-    if changes_width or layout != reader.layout {
-      reader.layout = layout
-      reader.top = reader.row_of(reader.place)
-    }
-
-    rows = reader.page(window[0].size + 5)
-    if seeks_choice { reader.find_choice(rows, window.size) }
-    expect window == rows[reader.shown_top(window.size)..].first_items(window.size)
-  }
-}
-
-test "however either review is resized and scrolled, my place stays at its top" (
-  phrases: Phrases,
-  is_practice: Bool,
-  distance: Distance,
-  columns: Columns,
-  actions: Actions,
-) {
-  opening: List<Action> = [:scroll(distance.abs()), :resize(columns, 12)]
-  expect_place_kept(phrases, is_practice, opening + actions)
-}
-
-test "a change of width puts the line's first row on top, even beyond the game's own width" {
-  expect_place_kept([], false, [:resize(115, 12), :scroll(1), :resize(149, 8)])
-}
-
-test "a return to a slip that can't be shown any better keeps my place" {
-  phrase = samples.Phrase { gesture: none, pieces: [:tab], run_length: 3 }
-  trips: List<Action> = [:resize_in_practice(22, 8), :resize_in_practice(29, 8), :resize(22, 8)]
-  expect_place_kept([phrase], false, trips)
 }

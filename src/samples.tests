@@ -36,6 +36,12 @@ type RunLength = Size where 1 <= it <= 22
 pub data Phrase { gesture: Gesture?, pieces: Pieces, run_length: RunLength = 1 }
 pub type Phrases = List<Phrase> where it.size <= 6
 
+// A few of these make a page with gestures, slips and wide glyphs all over it.
+pub const busy_phrase = Phrase {
+  gesture: :eyebrow_lift,
+  pieces: [:wide, :capital_p, :space, :letter, :accented_m, :crlf, :tab, :wide_b, :space, :small_b],
+}
+
 // A glyph, and the gesture that's made just before it.
 pub data Step { gesture: Gesture?, piece: Piece }
 
