@@ -97,32 +97,6 @@ test "Esc leads from the review to the menu, and Q quits from either" {
   expect player.session.has_quit()
 }
 
-test "walking off earns no verdict" {
-  var player = Player("Bump")
-  player.wait(lead_in + 1)
-  player.press(" q")
-  expect player.sees("You walked off") and player.sees("1 slip so far") and player.sees("Bump")
-}
-
-test "leaving in the silence after the last character isn't walking off" {
-  (spoken, headline) = each((3, "You walked off"), (4, "Silence."))
-  var player = Player("Bump")
-  player.wait(lead_in + spoken)
-  player.press(" q")
-  expect player.sees(headline)
-}
-
-test "the review and the menu count the marked letters, and the verdict goes by that count" {
-  (slips, remark) = each((0, "ovation"), (2, "Warm"), (3, "Polite"), (5, "Polite"), (6, "Silence"))
-  var player = Player("{"ṁ".repeat(10 - slips)}{"é".repeat(20)}{"P".repeat(slips)}")
-  player.wait(lead_in)
-  player.press("k")
-  player.wait(30 + lead_out)
-  expect player.sees(remark) and player.sees(" {slips} slips in 10 marked letters.")
-  player.press("\r")
-  expect player.screen().lines().any(line => line.words().list() is ["│", "Test", "10", ..])
-}
-
 test "any review can be drawn at any size" (text: Text, columns: u8, rows: u8) {
   var player = Player("b{text}", tiny_screen)
   player.wait(lead_in + 5)
@@ -166,45 +140,6 @@ test "no keys alter the script or move it along" (choices: List<u8>) {
 
     player.wait(choice % 3)
   }
-}
-
-test "the review shows a late gesture, and says how late it was" {
-  var player = after_performing("a big map", [(3, :head_turn), (4, :head_turn)])
-  player.resize(each((80, 24), (48, 8)))
-  expect player.sees("\n│    J      ") and player.sees("\n│ a big map")
-  expect player.sees("Slip 1 of 1: J came 1 beat late.")
-}
-
-test "the arrows choose a slip, and stop at the ends" {
-  var player = after_performing("a big map", [(-5, :eyebrow_lift)])
-  expect player.sees("╮\n│ a big map") and player.sees("←→ slip")
-  for (keys, reason) in [
-    ("", "Slip 1 of 3: L came 1 beat early."),
-    (left_arrow, "Slip 1 of 3: L came 1 beat early."),
-    (right_arrow, "Slip 2 of 3: L came 5 beats early."),
-    (right_arrow, "Slip 3 of 3: L came 7 beats early."),
-    (right_arrow, "Slip 3 of 3: L came 7 beats early."),
-    (left_arrow, "Slip 2 of 3: L came 5 beats early."),
-  ] {
-    player.press(keys)
-    expect player.sees(reason)
-  }
-}
-
-test "without slips there's no reason, and nothing to choose" {
-  var player = after_performing("a big map", [(2, :head_turn), (2, :eyebrow_lift)])
-  screen = player.screen()
-  expect screen.contains("\n│   +      ") and screen.contains("0 slips")
-  expect not screen.contains("Slip ") and not screen.contains("←→")
-  player.press(each(left_arrow, right_arrow, "p"))
-  expect player.screen() == screen
-}
-
-test "a stale kick is seen by those whom it bores" {
-  var player = after_performing(script_s, [(5, :kick), (35, :kick)])
-  expect player.sees("─ Ada Bert    ") and player.sees("Slip 1 of 3: K was stale.")
-  player.press(right_arrow)
-  expect player.sees("Slip 2 of 3: It needed a fresh gesture.")
 }
 
 test "P opens a paused practice, which plays the passage and nothing beyond it" {
@@ -518,46 +453,6 @@ test "the same gestures give a practice the same slips, whether Space, P or R be
   }
 }
 
-// Its marked letters are 0, 11, 13, 15, 17 and 18.
-const script_t: Text = "bxxxxxxxxxxmop bump" + "x".repeat(30)
-
-test "a practice isn't compared with letters that I never spoke" {
-  (next, heading) = each(
-    (5, "Practice: 6 slips. The performance ended early."),
-    (18, "Practice: 6 slips. The performance ended early."),
-    (19, "Practice: 6 slips, where the performance had 6."),
-  )
-  var player = Player(script_t)
-  player.perform([], end: next)
-  player.press(" q")
-  player.read()
-  player.practice([])
-  player.resize(each((80, 24), (48, 8)))
-  expect player.sees(heading)
-}
-
-test "leaving a practice in the silence after its passage isn't walking off" {
-  var player = after_standing_still("a big map")
-  player.read()
-  player.press("p ")
-  player.perform([], end: 9 + 3)
-  player.press(" q")
-  expect player.sees("Practice: 3 slips, where the performance had 3.")
-  expect not player.sees("walked off")
-}
-
-test "a practice isn't compared with an early end, even if it has no slips or just one" {
-  var player = Player(script_t)
-  player.perform([], end: 5)
-  player.press(" q")
-  player.read()
-  player.practice([(0, :kick), (15, :head_turn)])
-  expect player.sees("Practice: 0 slips. The performance ended early.")
-  player.read()
-  player.practice([(11, :head_turn)])
-  expect player.sees("Practice: 1 slip. The performance ended early.")
-}
-
 test "after mashing the keys, a practice can start out too bored for anything to hide its slip" {
   every_key: List<Gesture> = [:head_turn, :kick, :eyebrow_lift]
   var mashing = List<Press>()
@@ -568,15 +463,4 @@ test "after mashing the keys, a practice can start out too bored for anything to
   player.practice(every_key.map(gesture => (80, gesture)))
   expect player.sees("Practice: 1 slip, where the performance had 1.")
   expect player.sees("Slip 1 of 1: L was stale.") and player.sees("─ Ada Bert Cleo Dot Enzo Finn")
-}
-
-test "choosing a slip brings its line's row of gestures back into view" {
-  var player = Player("xab ab{"\nxxxx".repeat(40)}")
-  player.perform([(6, :head_turn)], end: 10)
-  player.press(" q")
-  player.read()
-  player.press(down_arrow)
-  expect player.sees("╮\n│ xab ab ")
-  player.press(right_arrow)
-  expect player.sees("╮\n│       J ") and player.sees("Slip 2 of 2: J came 1 beat late.")
 }

@@ -5,7 +5,7 @@ import ./panel { Columns, page, shade }
 import ./passage { lead_in }
 import ./performance { Performance }
 import ./player { Player, after_standing_still, after_steps, tiny_screen }
-import ./review { panel_alone }
+import ./review { Review, draw_panel, with_chosen_slip }
 import ./samples { Phrases, busy_phrase }
 
 with main
@@ -157,8 +157,14 @@ fn Reader.scroll(edit self, rows: Int, height: Size) {
 
 // The whole page, as a screen that's tall enough shows it.
 fn Reader.page(self, columns: Size) -> List<List<Cell>> {
-  chosen: Size? = if @performance.slips.is_empty() { none } else { @chosen }
-  page(panel_alone(@performance, chosen, (columns, @line_starts().size + 50)))
+  var review = if @performance.slips.is_empty() {
+    Review(@performance)
+  } else {
+    with_chosen_slip(@performance, @chosen)
+  }
+
+  var session = ui.Session.new((columns, @line_starts().size + 50))
+  page(draw_panel(edit review, edit session))
 }
 
 // Goes to the chosen slip's line, unless all from there to the slip's witnesses is in view.

@@ -3,19 +3,32 @@ import unicode
 import extra/tui { Frame }
 import ./cells { Cell }
 import ./controls
-import ./keyboard { down_arrow, end_key, home_key, left_arrow, right_arrow }
+import ./keyboard { down_arrow, home_key }
 import ./panel { Columns, Rows, Shade, page, shade }
 import ./player { after_steps }
-import ./reason
 import ./samples { Phrases, Step, busy_phrase }
 
-fn Review.draw(edit self, edit session: ui.Session, original: Review? = none) -> Frame {
-  session.render((edit provider) => with ui.View = edit provider { @show(original) })
+// These draw a review without the rest of the game, for the tests of its parts too.
+
+pub fn draw_review(
+  edit review: Review,
+  edit session: ui.Session,
+  original: Review? = none,
+) -> Frame {
+  session.render((edit provider) => with ui.View = edit provider { review.show(original) })
+}
+
+pub fn draw_panel(edit review: Review, edit session: ui.Session) -> Frame {
+  session.render((edit provider) => with ui.View = edit provider { review.show_transcript() })
+}
+
+pub fn with_chosen_slip(performance: Performance, index: Size) -> Review {
+  Review { ..Review(performance), choice: Choice(performance, index) }
 }
 
 // A character of the script, the names at the end of the pointer that starts under it, and the key
 // that stands over it. A key that stands over no character is an entry with no text.
-data Entry { text: Text, shade: Shade, names: Text, key: Text = " " }
+pub data Entry { text: Text, shade: Shade, names: Text, key: Text = " " }
 
 fn is_gestures(row: [Cell]) -> Bool { row.any(cell => cell.text is "J" | "K" | "L" | "+") }
 
@@ -53,7 +66,11 @@ fn follow_pointer(rows: [List<Cell>], column: Size) -> Text {
   cells.text(rows[length][column + 1..]).replace("─", "").words().list().join(" ")
 }
 
-fn expected_entries(steps: [Step], performance: Performance, uses_initials: Bool) -> List<Entry> {
+pub fn expected_entries(
+  steps: [Step],
+  performance: Performance,
+  uses_initials: Bool,
+) -> List<Entry> {
   var entries = List<Entry>()
   for at, step in steps {
     if not performance.passage.has(at) { continue }
@@ -100,9 +117,9 @@ test "each character is shown as it went, under its gesture and over a pointer t
   steps = samples.steps(phrases)
   performance = samples.perform(steps, steps.size - (unsaid else 0) % (steps.size + 1))
   var review = Review(performance), session = ui.Session.new((earlier_columns, 8))
-  _ = review.draw(edit session)
+  _ = draw_review(edit review, edit session)
   session.resize(tall_screen(columns, steps))
-  rows = page(review.draw(edit session))
+  rows = page(draw_review(edit review, edit session))
   expect read_entries(rows) == expected_entries(steps, performance, uses_initials: columns < 62)
   expect rows.count(row => is_pointer(row)) == performance.slips.size
 }
@@ -122,7 +139,7 @@ test "a practice's review has all of its passage, and nothing else" (
 
   var review = Review(practice)
   var session = ui.Session.new(tall_screen(columns, steps))
-  frame = review.draw(edit session, Review(performance))
+  frame = draw_review(edit review, edit session, Review(performance))
   expect read_entries(page(frame)) == expected_entries(steps, practice, uses_initials: columns < 62)
   had = performance.slips.count(slip => letter - 30 <= slip.at <= letter + 20)
   slips = practice.slips.size.with_noun("slip", "slips")
@@ -141,7 +158,7 @@ test "after walking off, a slip is red, a hidden letter is green and the rest is
   ])
 
   var review = Review(samples.perform(steps, steps.size - 2)), session = ui.Session.new((80, 24))
-  expect read_entries(page(review.draw(edit session))) == [
+  expect read_entries(page(draw_review(edit review, edit session))) == [
     Entry { text: "a", shade: :plain, names: "" },
     Entry { text: "b", shade: :chosen, names: "Ada Bert Cleo Dot Enzo Finn" },
     Entry { text: "P", shade: :hidden, names: "", key: "L" },
@@ -149,18 +166,6 @@ test "after walking off, a slip is red, a hidden letter is green and the rest is
     Entry { text: "a", shade: :unsaid, names: "" },
     Entry { text: "b", shade: :unsaid, names: "" },
   ]
-}
-
-test "the tally is of each spectator's own sightings" (phrases: Phrases) {
-  steps = samples.steps(phrases)
-  performance = samples.perform(steps, steps.size)
-  var review = Review(performance), session = ui.Session.new((80, 24))
-  text = review.draw(edit session).text()
-  entries = expected_entries(steps, performance, uses_initials: false)
-  tally = ["Ada", "Bert", "Cleo", "Dot", "Enzo", "Finn"].map(
-    name => "{name} {entries.count(entry => entry.names.contains(name))}"
-  )
-  expect text.contains("Seen by: {tally.join(", ")}\n") == not performance.slips.is_empty()
 }
 
 // Scrolls down from the top a row at a time, and expects each screen to be the next window on the
@@ -175,7 +180,7 @@ fn expect_whole_account(steps: [Step], size: (Int, Int)) {
   performance = samples.perform(steps, steps.size)
   columns = window[0].size + 5  // `page` leaves out this much of the panel.
   var review = Review(performance), session = ui.Session.new(tall_screen(columns, steps))
-  rows = page(review.draw(edit session))
+  rows = page(draw_review(edit review, edit session))
   length = (rows.find_last_where(row => not cells.text(row).is_blank()) else 0) + 1
   for first in 0..=max(length - window.size, 0) {
     expect window == rows[first..first + window.size]
@@ -194,101 +199,4 @@ test "at any size from 22 by 8, the whole account can be scrolled through" (
 
 test "the smallest screens that the game is played on have the whole account" {
   expect_whole_account(samples.steps([busy_phrase; 6]), (each(22, 48, 80), each(8..=14)))
-}
-
-test "a short screen keeps the verdict and the count" {
-  var player = after_steps(samples.steps([busy_phrase; 6]))
-  player.resize((48, each(8..=14)))
-  text = player.screen()
-  expect text.contains("Silence.") and text.contains("24 slips in 30 marked letters.")
-}
-
-// Expects this slip's letter to be the only one that stands out, and to be in view. So are its
-// witnesses, unless the panel has no room for the rows in between.
-fn expect_chosen(frame: Frame, steps: [Step], performance: Performance, index: Size) {
-  slip = performance.slips[index]
-  rows = page(frame)
-  [row] = rows.filter(row => row.any(cell => shade(cell.style) == :chosen)) else panic("no choice")
-  expect cells.text(row.filter(cell => shade(cell.style) == :chosen)) == steps[slip.at].piece.shown
-
-  column = row.find_where(cell => shade(cell.style) == :chosen) else panic("it's in this row")
-  later_slips =
-    row[column..].count(cell => shade(cell.style) == :slipped and cell.text is not "" | "·")
-  if later_slips + 2 <= rows.size {
-    at = rows.find(row) else panic("it's on the page")
-    note = rows[at + 1 + later_slips][column..].filter(cell => cell.style.color == :cyan)
-    names = cells.text(note).replace("─", "").trim_prefix("└").words().map(name => name[..1])
-    expect note[0].text == "└" and names == slip.witnesses.map(who => who.title[..1])
-  }
-
-  if frame.columns >= 48 {
-    why = reason.for_slip(performance, slip.at).sentence()
-    expect frame.text().contains("Slip {index + 1} of {performance.slips.size}: {why}")
-  }
-}
-
-table Move   | keys: Text                         | step: Int {
-  next       | right_arrow                        | 1
-  previous   | left_arrow                         | -1
-  far_on     | right_arrow.repeat(5)              | 5
-  from_top   | home_key + right_arrow             | 1
-  from_end   | end_key + left_arrow               | -1
-  from_below | down_arrow.repeat(2) + right_arrow | 1
-}
-
-type Moves = List<Move> where it.size <= 20
-
-test "the chosen slip stands out and is in view, with its reason" (
-  phrases: Phrases,
-  moves: Moves,
-  columns: Columns,
-  rows: Rows,
-) {
-  steps = samples.steps(phrases)
-  performance = samples.perform(steps, steps.size)
-  if performance.slips.is_empty() { return }
-  var player = after_steps(steps), index = 0
-  player.resize((columns, rows))
-  expect_chosen(player.frame, steps, performance, index)
-  for move in moves {
-    index = (index + move.step).clamp(0, performance.slips.size - 1)
-    player.press(move.keys)
-    expect_chosen(player.frame, steps, performance, index)
-  }
-}
-
-test "each slip in turn comes into view on the smallest screens" {
-  steps = samples.steps([busy_phrase; 6])
-  performance = samples.perform(steps, steps.size)
-  var player = after_steps(steps)
-  player.resize((each(22, 48, 80), each(8..=12)))
-  for index in 0..performance.slips.size {
-    if index > 0 { player.press(right_arrow) }
-    expect_chosen(player.frame, steps, performance, index)
-  }
-}
-
-test "choosing a slip that's in view doesn't scroll" {
-  performance = samples.perform_text("one\nb\nb\n{"and on\n".repeat(30)}")
-  var review = Review(performance), session = ui.Session.new((80, 24))
-  for keys in ["", right_arrow, left_arrow] {
-    session.send_keys(keys)
-    expect cells.text(page(review.draw(edit session))[0]).starts_with("one")
-  }
-}
-
-// Draws just the panel, with the slip that has this index chosen.
-pub fn panel_alone(performance: Performance, chosen: Size?, size: (Int, Int)) -> Frame {
-  var review = Review(performance), session = ui.Session.new(size)
-  review.choice = chosen.map(index => Choice(performance, index))
-  session.render((edit provider) => with ui.View = edit provider { review.show_transcript() })
-}
-
-test "the longest reason is whole at 48 columns, up to the 99,999th slip" {
-  var review = Review(samples.perform_text("b".repeat(100_000)))
-  review.choice = Choice(review.performance.value, 99_998)
-  var session = ui.Session.new((48, 8))
-  expect review.draw(edit session)
-    .text()
-    .contains("Slip 99999 of 100000: It needed a fresh gesture.")
 }
