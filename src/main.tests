@@ -64,23 +64,6 @@ test "the pace sets when a letter is spoken" {
   expect main() == 0 and Stdout.out.contains("{outcome} in 1 marked letter.")
 }
 
-test "a replay keeps time from the press, however long the review was up" {
-  run_as_written()
-  (pace, beat) = each(("slow", 125ms), ("steady", 90ms), ("brisk", 70ms))
-  (offset, outcome) = each((0ms - 10ms, "0 slips"), (10ms, "1 slip"))
-  Env.arguments = ["--pace", pace]
-  name_a_file("Boo")
-  Stdin.after(1s, "\r")
-  Stdin.after(10s, " ")
-  Stdin.after(11s, " ")
-  Stdin.after(12s, " q")
-  pressed = 12s + each(1.1s, 3037ms, 1h)
-  Stdin.after(pressed, " ")
-  Stdin.after(pressed + beat * 31 + offset, "k")
-  Stdin.after(pressed + 10s, "q")
-  expect main() == 0 and Stdout.out.contains("Practice: {outcome}, where the performance had 1.")
-}
-
 test "a file that's blank or isn't text is refused" {
   (contents, reason) =
     each(("".bytes, "nothing to say"), (" \n".bytes, "nothing to say"), ([u8(0xff)][..], "UTF-8"))

@@ -109,6 +109,7 @@ pub fn Player.practice(edit self, presses: [Press], key: Str = "p") {
 
 pub fn Player.screen(self) -> Text { @frame.text() }
 pub fn Player.sees(self, text: Str) -> Bool { @screen().contains(text) }
+pub fn Player.footer(self) -> Text { @screen().lines().last() else panic("the screen is blank") }
 
 // The performance or the practice that's on stage.
 pub fn Player.act(self) -> Act? {
