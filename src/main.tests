@@ -1,4 +1,8 @@
+// These tests run the real main, on the fake machine in main.fakes.
+
 with main
+
+// Taking over the terminal, and giving it back.
 
 test "q quits, and the terminal is put back" {
   run_as_written()
@@ -31,6 +35,8 @@ test "a piped script is refused, with the reason" {
   expect Log.lines.any(line => line.contains("standard input") and line.contains("file"))
 }
 
+// The player's files.
+
 test "the player's own script comes first, and is reviewed when it ends" {
   run_as_written()
   name_a_file("\u{feff}Bump")
@@ -52,18 +58,6 @@ test "a file's text is loaded as it stands, but for one byte-order mark" (
   expect script.text == text and script.title == "mine.txt"
 }
 
-test "the pace sets when a letter is spoken" {
-  run_as_written()
-  (pace, beat) = each(("slow", 125ms), ("steady", 90ms), ("brisk", 70ms))
-  (offset, outcome) = each((0ms - 10ms, "0 slips"), (10ms, "1 slip"))
-  Env.arguments = ["--pace", pace]
-  name_a_file(each("Boo", "\u{feff}Boo"))
-  Stdin.after(1s, "\r")
-  Stdin.after(1s + beat * 31 + offset, "k")
-  Stdin.after(10s, "q")
-  expect main() == 0 and Stdout.out.contains("{outcome} in 1 marked letter.")
-}
-
 test "a file that's blank or isn't text is refused" {
   (contents, reason) =
     each(("".bytes, "nothing to say"), (" \n".bytes, "nothing to say"), ([u8(0xff)][..], "UTF-8"))
@@ -77,15 +71,29 @@ test "a missing file is reported" {
   expect main() == 1 and Log.lines.any(line => line.contains("no such file"))
 }
 
-test "an unknown pace is refused, with the ones that there are" {
-  Env.arguments = ["--pace", "fast"]
-  expect main() == 2
-  expect Log.lines.any(line => ["slow", "steady", "brisk"].all(pace => line.contains(pace)))
-}
-
 test "a folder is refused" {
   Fs.files["acts/mine.txt"] = copy "Bump".bytes
   Env.arguments = ["acts"]
   expect main() == 1
   expect Log.lines.any(line => line.contains("acts") and line.contains("it's a folder"))
+}
+
+// The pace.
+
+test "the pace sets when a letter is spoken" {
+  run_as_written()
+  (pace, beat) = each(("slow", 125ms), ("steady", 90ms), ("brisk", 70ms))
+  (offset, outcome) = each((0ms - 10ms, "0 slips"), (10ms, "1 slip"))
+  Env.arguments = ["--pace", pace]
+  name_a_file(each("Boo", "\u{feff}Boo"))
+  Stdin.after(1s, "\r")
+  Stdin.after(1s + beat * 31 + offset, "k")
+  Stdin.after(10s, "q")
+  expect main() == 0 and Stdout.out.contains("{outcome} in 1 marked letter.")
+}
+
+test "an unknown pace is refused, with the ones that there are" {
+  Env.arguments = ["--pace", "fast"]
+  expect main() == 2
+  expect Log.lines.any(line => ["slow", "steady", "brisk"].all(pace => line.contains(pace)))
 }

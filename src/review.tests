@@ -5,7 +5,9 @@ import ./cells { Cell }
 import ./controls
 import ./keyboard { down_arrow, home_key }
 import ./panel { Columns, Rows, Shade, page, shade }
-import ./player { after_steps }
+import ./passage { lead_in }
+import ./performance { lead_out }
+import ./player { Player, after_standing_still, after_steps, tiny_screen }
 import ./samples { Phrases, Step, busy_phrase }
 
 // These draw a review without the rest of the game, for the tests of its parts too.
@@ -24,6 +26,46 @@ pub fn draw_panel(edit review: Review, edit session: ui.Session) -> Frame {
 
 pub fn with_chosen_slip(performance: Performance, index: Size) -> Review {
   Review { ..Review(performance), choice: Choice(performance, index) }
+}
+
+// What the transcript shows.
+
+test "the review shows the script, with each slip and its witnesses" {
+  var player = Player("By a lamp")
+  player.wait(lead_in)
+  player.press("l")
+  player.wait(9 + lead_out)
+  expect player.sees("By a lamp") and player.sees("2 slips in 3 marked letters.")
+  expect player.sees("─────────────────── Enzo Finn")
+  expect player.sees("──────────────────────── Finn")
+  expect player.sees("Seen by: Ada 0, Bert 0, Cleo 0, Dot 0, Enzo 1, Finn 2")
+}
+
+test "the review keeps a blank line" {
+  var player = after_standing_still("one\n\ntwo")
+  screen = player.screen()
+  expect screen.lines()[3..6].map(line => line.replace("│", "").replace(" ", ""))
+    == ["one", "", "two"]
+}
+
+test "a sign that can't be drawn leaves a ·, which takes no beat and moves no pointer" {
+  var player = Player("a \u{600}1 \u{600}b z")
+  player.wait(lead_in + 7)
+  expect player.sees("a 1· b· z") and player.sees("saw that “b·”!")
+  player.wait(lead_out - 1)
+  expect player.app.screen is :act(_, none)
+  player.wait(1)
+  expect player.sees("1 slip in 1 marked letter.")
+  expect player.sees("│ a 1· b· z ") and player.sees("│      └─")
+}
+
+test "a letter is shown with up to 15 accents, and a · if it has more" {
+  (accents, mark) = each((15, ""), (16, "·"), (20, "·"))
+  shown = "a b{"\u{301}".repeat(15)}{mark} z"
+  var player = Player("a b{"\u{301}".repeat(accents)} z")
+  expect player.sees(shown)
+  player.wait(lead_in + 5 + lead_out)
+  expect player.sees(shown) and player.sees("1 slip in 1 marked letter.")
 }
 
 // A character of the script, the names at the end of the pointer that starts under it, and the key
@@ -166,6 +208,37 @@ test "after walking off, a slip is red, a hidden letter is green and the rest is
     Entry { text: "a", shade: :unsaid, names: "" },
     Entry { text: "b", shade: :unsaid, names: "" },
   ]
+}
+
+// All of it can be seen, whatever the screen's size.
+
+test "every slip can be scrolled to, even on a line that's taller than the screen" {
+  var player = after_standing_still("{"b".repeat(40)}\nThe end"), seen = Set<Int>()
+  for _ in 0..30 {
+    for line in player.screen().lines() {
+      if line.contains("Enzo Finn") { seen.add(line.count("─")) }
+    }
+
+    player.press(down_arrow)
+  }
+
+  expect seen.size == 40 and player.sees("The end")
+}
+
+test "the review is wrapped again after a resize" {
+  var player = after_standing_still("one two three four five six seven")
+  expect player.sees("four five")
+  player.resize((40, 24))
+  expect not player.sees("four five") and player.sees("five six seven")
+}
+
+test "any review can be drawn at any size" (text: Text, columns: u8, rows: u8) {
+  var player = Player("b{text}", tiny_screen)
+  player.wait(lead_in + 5)
+  if player.app.screen is :act(_, none) { player.press(" q") }
+  player.resize((Int(columns), Int(rows)))
+  expect player.app.screen is :review(_, none)
+  if columns >= 22 and rows >= 8 { expect player.sees("│ b") }
 }
 
 // Scrolls down from the top a row at a time, and expects each screen to be the next window on the
