@@ -2,6 +2,7 @@
 import extra/term_ui as ui
 import extra/tui { Run }
 import ./act { Act }
+import ./alt
 import ./controls
 import ./look
 import ./performance { Performance, lead_out }
@@ -43,7 +44,7 @@ fn play(edit act: Act) -> Bool {
   }
 
   if ui.is_pressed(:char(' '), help: "pause or leave")
-      or is_escape_pressed()
+      or alt.is_escape_pressed()
       or controls.is_typed('Q') {
     act.is_paused = true
   }
@@ -56,15 +57,11 @@ fn play(edit act: Act) -> Bool {
 }
 
 fn wait(edit act: Act) -> Bool {
-  if ui.is_pressed(:char(' '), help: "carry on") or is_escape_pressed() { act.is_paused = false }
-  controls.is_typed('Q', help: "walk off")
-}
+  if ui.is_pressed(:char(' '), help: "carry on") or alt.is_escape_pressed() {
+    act.is_paused = false
+  }
 
-// Even without `uses_alt`, term_ui reads Esc with [ or O close behind it as one key.
-fn is_escape_pressed() -> Bool {
-  ui.is_pressed(:escape)
-    or ui.is_pressed(:char('['), mods: :alt)
-    or ui.is_pressed(:char('O'), mods: :alt)
+  controls.is_typed('Q', help: "walk off")
 }
 
 fn heading(performance: Performance, is_practice: Bool) {

@@ -3,9 +3,13 @@
 // term_ui's `uses_alt` won't do. It would hold on stage too, where they have to be two keys, and it
 // takes Alt-Esc for two presses of Esc. So term_ui gives us two keys, and this watches it read
 // them. It hands over all the keys from one read before it reads again, except that it keeps back
-// an Esc at the end until a read has waited 50 ms in vain.
+// an Esc at the end until a read has waited `pair_time` in vain.
 import screen_io { ScreenIo }
 import extra/term_ui as ui
+
+// An Esc and a key that comes less than this after it are a pair. It has to match term_ui's own
+// wait after an Esc.
+const pair_time = 50ms
 
 shared port Input = Reads { note_bytes, note_silence, is_part_of_pair }
 default Input = Reads {}
@@ -15,13 +19,13 @@ type Reads {
   last_time: MonotonicTime? = none,
   // Whether the last read came back empty.
   is_silent: Bool = false,
-  // Whether the last key was an Esc with another close behind it.
-  is_held: Bool = false,
+  // Whether the last key was an Esc that began a pair, so that the next key ends it.
+  is_pair_open: Bool = false,
 }
 
 fn Reads.note_bytes(edit self, bytes: [u8], now: MonotonicTime) {
   // A key that term_ui has no name for never reaches the view, so it can't be waited for.
-  if @last_time is some(time) and now - time >= 50ms { @is_held = false }
+  if @last_time is some(time) and now - time >= pair_time { @is_pair_open = false }
   (@last_byte, @last_time, @is_silent) = (bytes.last(), now, false)
 }
 
@@ -29,10 +33,10 @@ fn Reads.note_silence(edit self) { @is_silent = true }
 
 // Call this once for each key, in order.
 fn Reads.is_part_of_pair(edit self, is_escape: Bool) -> Bool {
-  was_held = @is_held
+  ends_pair = @is_pair_open
   is_followed = @last_byte is some(byte) and (byte != '\x1b' or not @is_silent)
-  @is_held = is_escape and is_followed
-  was_held or @is_held
+  @is_pair_open = is_escape and is_followed
+  ends_pair or @is_pair_open
 }
 
 // Wraps the real ScreenIo. Without it, every Esc is taken to be alone.
@@ -53,8 +57,15 @@ pub Detector is ScreenIo {
   }
 }
 
-// Keeps an Esc that's followed within 50 ms by another key, and that key, from the rest of the
-// view.
+// Off stage: keeps both keys of a pair from the rest of the view.
 pub fn ignore_pairs() {
   ui.intercept_keys(event => Input.is_part_of_pair(event is :key(:escape, :plain)))
+}
+
+// On stage: whether Esc was pressed, alone or in a pair. Even without `uses_alt`, term_ui reads Esc
+// with [ or O close behind it as one key.
+pub fn is_escape_pressed() -> Bool {
+  ui.is_pressed(:escape)
+    or ui.is_pressed(:char('['), mods: :alt)
+    or ui.is_pressed(:char('O'), mods: :alt)
 }

@@ -5,7 +5,7 @@ import ./keyboard { down_arrow, end_key, home_key, left_arrow, right_arrow }
 import ./panel { Columns, Rows, page, shade }
 import ./player { Player, after_performing, after_steps }
 import ./review { Review, draw_review, with_chosen_slip }
-import ./samples { Phrases, Step, busy_phrase, script_s }
+import ./samples { Phrases, Step, busy_phrase, b_then_mp }
 
 test "the arrows choose a slip, and stop at the ends" {
   var player = after_performing("a big map", [(-5, :eyebrow_lift)])
@@ -40,7 +40,7 @@ test "the review shows a late gesture, and says how late it was" {
 }
 
 test "a stale kick is seen by those whom it bores" {
-  var player = after_performing(script_s, [(5, :kick), (35, :kick)])
+  var player = after_performing(b_then_mp, [(5, :kick), (35, :kick)])
   expect player.sees("─ Ada Bert    ") and player.sees("Slip 1 of 3: K was stale.")
   player.press(right_arrow)
   expect player.sees("Slip 2 of 3: It needed a fresh gesture.")

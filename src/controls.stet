@@ -57,6 +57,8 @@ pub fn gauge_style(left: Int, full: Int) -> Style {
   }
 }
 
+// The game never calls this. It's here to carry the claims that tie a gauge to its key.
+//
 // Presses the key in a copy of the performance, and returns how many glyphs its gauge promised and
 // how many are then hidden.
 pub fn try_key(performance: Performance, gesture: Gesture) -> (Size, Int) {

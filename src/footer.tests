@@ -1,8 +1,8 @@
 import ./player { after_performing, after_standing_still }
-import ./samples { script_s }
+import ./samples { b_then_mp }
 
 test "either review's footer is one row with every key, and names Space from 80 columns" {
-  var player = after_performing(script_s, [(5, :kick), (35, :kick)])
+  var player = after_performing(b_then_mp, [(5, :kick), (35, :kick)])
   keys: List<(Str, Str)> = [
     ("p practice  r try again  enter menu", "p or space practice  r try again  enter menu"),
     ("p or r try again  enter or esc back", "space replay  p or r try again  enter or esc back"),

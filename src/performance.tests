@@ -1,5 +1,5 @@
 import ./model { plain_audience }
-import ./samples { Gap, Gaps, Press, Taps, perform_text, script_s }
+import ./samples { Gap, Gaps, Press, Taps, perform_text, b_then_mp }
 
 fn Performance.slip_positions(self) -> List<Size> { @slips.map(slip => slip.at) }
 
@@ -53,25 +53,25 @@ test "slips and witnesses agree with a plain model" (approaches: List<Approach>)
 }
 
 test "a passage ends with the 20th glyph after its letter, and then 12 silent beats" {
-  var run = perform_text(script_s).rewound(Passage.around(Script("", script_s), 40)), heard = ""
+  var run = perform_text(b_then_mp).rewound(Passage.around(Script("", b_then_mp), 40)), heard = ""
   expect run.beat() == 10 and run.spoken() == 0
   while not run.is_over() {
     heard.add(run.glyph(run.beat()))
     run.speak()
   }
 
-  expect heard == script_s[10..61] + " ".repeat(12)
+  expect heard == b_then_mp[10..61] + " ".repeat(12)
   expect run.spoken() == 51 and run.slip_positions() == [40, 60]
 }
 
 test "a gesture from before the passage still bores, and one from inside it is forgotten" {
   (first, witnesses): (Int, List<Spectator>) = each((9, [:ada, :bert, :cleo]), (10, []))
-  run = samples.practice(perform_text(script_s, [(first, :kick), (31, :kick)]), 40, [(31, :kick)])
+  run = samples.practice(perform_text(b_then_mp, [(first, :kick), (31, :kick)]), 40, [(31, :kick)])
   expect run.slips_in(40, 41).flat_map(slip => slip.witnesses) == witnesses
 }
 
 test "a gesture from just before the passage still holds, and its key is still ignored" {
-  performance = perform_text(script_s, [(9, :kick)])
+  performance = perform_text(b_then_mp, [(9, :kick)])
   var run = performance.rewound(Passage.around(performance.script.value, 40))
   run.make(:kick)
   expect run.audience.cues == performance.audience.cues and run.audience.shortest_hold() == 15

@@ -10,7 +10,8 @@ import ./samples { Phrases, busy_phrase }
 
 with main
 
-const script_n: Text =
+// Each line fits one row of a review at 80 columns, and takes two at 70.
+const numbered_lines: Text =
   List.filled_by(300, at => "Line {at + 1} is a sentence that runs to forty.").join("\n")
 
 // The text of each row in the panel, at this size.
@@ -21,7 +22,7 @@ fn Player.page_at(edit self, size: (Int, Int)) -> List<Text> {
 }
 
 test "resizing keeps the line at the top of a review" {
-  var player = Player(script_n)
+  var player = Player(numbered_lines)
   player.press(" q")
   player.read()
   player.press(down_arrow.repeat(149))
@@ -33,7 +34,7 @@ test "resizing keeps the line at the top of a review" {
 }
 
 test "resizing again keeps to the same character, unless a key came between" {
-  var player = Player(script_n, (70, 24))
+  var player = Player(numbered_lines, (70, 24))
   player.press(" q")
   player.read()
   player.press(down_arrow.repeat(299))
@@ -52,7 +53,7 @@ test "resizing again keeps to the same character, unless a key came between" {
 }
 
 test "a key that waits out the first second still takes my place afresh" {
-  var player = Player(script_n, (70, 24))
+  var player = Player(numbered_lines, (70, 24))
   player.press(" q{down_arrow.repeat(3)}")
   expect player.page_at((70, 24))[0] == "forty."
   player.resize((80, 24))
@@ -61,7 +62,7 @@ test "a key that waits out the first second still takes my place afresh" {
 }
 
 test "a key keeps my place while the panel has no room for a line" {
-  var player = Player(script_n, (48, 24))
+  var player = Player(numbered_lines, (48, 24))
   player.press(" q")
   player.press(each(down_arrow.repeat(100), end_key))
   page = player.page_at((48, 24))
@@ -72,7 +73,7 @@ test "a key keeps my place while the panel has no room for a line" {
 
 test "a resize during a practice keeps my place, unless the chosen slip is then out of view" {
   (line, top) = each((22, "Line 20 is a sentence that runs"), (32, "b"))
-  lines = script_n.lines()
+  lines = numbered_lines.lines()
   var player = Player("{lines[..line].join("\n")}\nb\n{lines[line..].join("\n")}", tiny_screen)
   player.wait(lead_in + 43 * line)
   player.press(" q")
@@ -100,7 +101,7 @@ test "a review that's scrolled to the middle of a line is just the same after a 
 test "Alt and a key between two resizes doesn't take my place afresh, as the key alone does" {
   run_as_written()
   Terminal.columns = 70
-  name_a_file(script_n)
+  name_a_file(numbered_lines)
   (key, top, below) = each(
     ("\x1bf", "to forty.", "Line 151 is a sentence that runs"),
     ("f", "Line 150 is a sentence that runs", "to forty."),

@@ -4,7 +4,7 @@ import ./main { name_a_file, record }
 import ./passage { lead_in }
 import ./performance { lead_out }
 import ./player { Player, after_performing, after_standing_still, tiny_screen }
-import ./samples { Gaps, Press, Taps, script_s }
+import ./samples { Gaps, Press, Taps, b_then_mp }
 import ./spectator { Gesture }
 
 with main
@@ -12,11 +12,11 @@ with main
 // The ways into a practice.
 
 test "P opens a paused practice, which plays the passage and nothing beyond it" {
-  var player = after_performing(script_s, [(5, :kick), (35, :kick)]), heard = ""
+  var player = after_performing(b_then_mp, [(5, :kick), (35, :kick)]), heard = ""
   player.press(each("p", "P"))
   player.wait(20)
   expect player.sees(" Practice  ░") and player.sees("Paused") and player.beat() == 10
-  expect player.sees("\n{" ".repeat(27)}{script_s[10..61]}\n")
+  expect player.sees("\n{" ".repeat(27)}{b_then_mp[10..61]}\n")
 
   player.press(" ")
   for beat in 10..61 + lead_out {
@@ -28,10 +28,10 @@ test "P opens a paused practice, which plays the passage and nothing beyond it" 
     player.wait(1)
   }
 
-  expect heard.trim() == script_s[10..61]
+  expect heard.trim() == b_then_mp[10..61]
   expect player.sees("Practice: 2 slips, where the performance had 2.")
   expect not player.sees("marked letter") and not player.sees("Silence")
-  expect player.sees("│ {" ".repeat(25)}K  ") and player.sees("│ {script_s[10..54]} ")
+  expect player.sees("│ {" ".repeat(25)}K  ") and player.sees("│ {b_then_mp[10..54]} ")
   expect player.sees("│ xxxxxxm ") and player.sees("Slip 1 of 2: K was stale.")
   expect player.sees("─ Ada Bert    ") and player.sees("─ Ada Bert Cleo Dot Enzo Finn")
 }
@@ -102,7 +102,7 @@ test "a practice has the performance's pace" {
 
 test "a gesture from before the passage bores the audience, and one from inside it doesn't" {
   (first, heading) = each((9, "Practice: 2 slips"), (10, "Practice: 1 slip,"))
-  var player = after_performing(script_s, [(first, :kick), (31, :kick)])
+  var player = after_performing(b_then_mp, [(first, :kick), (31, :kick)])
   player.practice([(31, :kick)])
   expect player.sees(heading) and player.sees("─ Ada Bert Cleo    ") == (first == 9)
 }
@@ -134,7 +134,7 @@ test "a practice goes on past where I walked off, and can be walked off too" {
 // Playing it again.
 
 test "P or R plays the same passage again, and Enter returns to the performance's review" {
-  var player = after_performing(script_s, [(5, :kick), (35, :kick)])
+  var player = after_performing(b_then_mp, [(5, :kick), (35, :kick)])
   review = player.screen()
   player.practice([(35, :kick)])
   player.press(right_arrow)
@@ -159,7 +159,7 @@ test "P or R plays the same passage again, and Enter returns to the performance'
 }
 
 test "Space drills a passage without a pause, whatever the last try came to" {
-  var player = after_performing(script_s, [(5, :kick), (35, :kick)])
+  var player = after_performing(b_then_mp, [(5, :kick), (35, :kick)])
   player.read()
   player.press(" ")
   player.wait(20)

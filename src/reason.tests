@@ -1,5 +1,5 @@
 import ./model { plain_audience }
-import ./samples { Gaps, Press, Taps, script_s }
+import ./samples { Gaps, Press, Taps, b_then_mp }
 import ./spectator { Gesture }
 
 fn reasons(text: Str, presses: [Press]) -> List<Text> {
@@ -28,7 +28,7 @@ test "a gesture isn't late if its key would have been ignored" {
 }
 
 test "a gesture is stale if a fresh one would have held everyone" {
-  expect reasons(script_s, [(5, :kick), (35, :kick)])
+  expect reasons(b_then_mp, [(5, :kick), (35, :kick)])
     == ["K was stale.", "It needed a fresh gesture.", "It needed a fresh gesture."]
 }
 
@@ -84,7 +84,7 @@ fn moved(presses: [Press], index: Size, beat: Int) -> List<Press> {
   changed
 }
 
-// The ticket's four rules, word for word.
+// NOTES.md's four reasons, in their order. It shares no code with reason.stet.
 fn reason_in_model(text: Str, made: [Press], at: Int) -> Text {
   keys = made.map(press => "JKL"[Int(press.1)..][..1])
   for index, (beat, _) in made {

@@ -7,7 +7,7 @@ import ./spectator { Gesture }
 const overfull_e: Text = "e" + "\u{301}".repeat(16)
 const cut_e: Text = "e" + "\u{301}".repeat(15) + "·"
 
-// One glyph, and how NOTES.md says that it's treated. No two of these join into one.
+// One glyph, and how NOTES.md and README.md say that it's treated. No two of these join into one.
 pub table Piece | text: Str  | shown: Str | is_marked: Bool {
   small_b       | "b"        | "b"        | true
   space         | " "        | " "        | false
@@ -94,8 +94,9 @@ pub fn perform_text(text: Str, presses: [Press] = []) -> Performance {
   performance
 }
 
-// The script that the ticket's cases call S. Its marked letters are 40, 60 and 61.
-pub const script_s: Text = "x".repeat(40) + "b" + "x".repeat(19) + "mp" + "x".repeat(10)
+// Its marked letters are 40, 60 and 61. So the b's passage is 10..61, and ends between the m and
+// the p.
+pub const b_then_mp: Text = "x".repeat(40) + "b" + "x".repeat(19) + "mp" + "x".repeat(10)
 
 // A number of beats, or of the characters that are spoken in them.
 pub type Gap = Int where 0 <= it <= 24

@@ -87,6 +87,8 @@ fn closes_lips(glyph: Str) -> Bool {
 
 fn is_lip_letter(byte: u8) -> Bool { byte.lower_ascii() is 'b' | 'm' | 'p' }
 
+// The game never calls this. It's here to carry the claim that cutting up the text loses nothing.
+//
 // **My script, all of it.** Reading out the glyphs in order gives back the text, byte for byte.
 pub fn read_out(script: Script) -> Text {
   claim result == script.text

@@ -52,7 +52,7 @@ test "leaving a practice in the silence after its passage isn't walking off" {
 // A practice's comparison.
 
 // Its marked letters are 0, 11, 13, 15, 17 and 18.
-const script_t: Text = "bxxxxxxxxxxmop bump" + "x".repeat(30)
+const b_then_mop_bump: Text = "bxxxxxxxxxxmop bump" + "x".repeat(30)
 
 test "a practice isn't compared with letters that I never spoke" {
   (next, heading) = each(
@@ -60,7 +60,7 @@ test "a practice isn't compared with letters that I never spoke" {
     (18, "Practice: 6 slips. The performance ended early."),
     (19, "Practice: 6 slips, where the performance had 6."),
   )
-  var player = Player(script_t)
+  var player = Player(b_then_mop_bump)
   player.perform([], end: next)
   player.press(" q")
   player.read()
@@ -70,7 +70,7 @@ test "a practice isn't compared with letters that I never spoke" {
 }
 
 test "a practice isn't compared with an early end, even if it has no slips or just one" {
-  var player = Player(script_t)
+  var player = Player(b_then_mop_bump)
   player.perform([], end: 5)
   player.press(" q")
   player.read()

@@ -1,4 +1,5 @@
-// Types into the built program, PROGRAM, on a terminal of its own, and checks what it draws.
+// Performs, reviews and practices a 9 MB script in the built program, PROGRAM, on a terminal of its
+// own, and checks what it draws.
 import exec
 import io
 import net
