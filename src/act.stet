@@ -18,7 +18,7 @@ pub fn Act.new(take script: Frozen<Script>, pace: Pace) -> Act {
 
 // A practice of the passage around this letter of the performance.
 pub fn Act.practice(performance: Performance, letter: Size, pace: Pace, is_paused: Bool) -> Act {
-  // **Any way in.** Paused or not, it starts from the same beat, after the same gestures.
+  // **A faithful practice.** Paused or not, it starts from the same beat, after the same gestures.
   spec run = result.performance
   claim run.script == performance.script and run.slips.is_empty() and run.beat() == letter - 30
   claim run.passage.first_beat == letter - 30
