@@ -11,6 +11,14 @@ with main
 
 // The ways into a practice.
 
+test "README.md's first game goes as it says" {
+  var player = after_standing_still("a big map\n")
+  expect player.sees("3 slips in 3 marked letters.")
+  expect player.sees("Slip 1 of 3: It needed a fresh gesture.")
+  player.practice([(1, :head_turn)])
+  expect player.sees("Practice: 0 slips, where the performance had 3.")
+}
+
 test "P opens a paused practice, which plays the passage and nothing beyond it" {
   var player = after_performing(b_then_mp, [(5, :kick), (35, :kick)]), heard = ""
   player.press(each("p", "P"))
